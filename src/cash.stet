@@ -1,0 +1,56 @@
+// The notes, coins and rolls that a drawer can hold, and counts of them.
+import ./money { Usd }
+
+pub table Kind | title: Str {
+  note         | "Notes"
+  coin         | "Loose coins"
+  roll         | "Coin rolls"
+}
+
+// These are in the order in which they're counted.
+pub table Piece | kind: Kind | value: Usd | label: Str {
+  hundred       | :note      | 100        | "$100"
+  fifty         | :note      | 50         | "$50"
+  twenty        | :note      | 20         | "$20"
+  ten           | :note      | 10         | "$10"
+  five          | :note      | 5          | "$5"
+  two           | :note      | 2          | "$2"
+  one           | :note      | 1          | "$1"
+  dollar        | :coin      | 1          | "Dollars"
+  half          | :coin      | 0.50       | "Halves"
+  quarter       | :coin      | 0.25       | "Quarters"
+  dime          | :coin      | 0.10       | "Dimes"
+  nickel        | :coin      | 0.05       | "Nickels"
+  penny         | :coin      | 0.01       | "Pennies"
+  dollar_roll   | :roll      | 25         | "Dollars"
+  half_roll     | :roll      | 10         | "Halves"
+  quarter_roll  | :roll      | 10         | "Quarters"
+  dime_roll     | :roll      | 5          | "Dimes"
+  nickel_roll   | :roll      | 2          | "Nickels"
+  penny_roll    | :roll      | 0.50       | "Pennies"
+}
+
+pub const piece_count = Piece.all.size
+
+// How many there are of each piece.
+pub data Tally { counts: [Size; piece_count] = [0; piece_count] }
+
+pub fn Tally.of(counts: [(Piece, Size)]) -> Tally {
+  var tally = Tally {}
+  for (piece, count) in counts { tally.set(piece, count) }
+  tally
+}
+
+pub fn Tally.get(self, piece: Piece) -> Size { @counts[Int(piece)] }
+
+pub fn Tally.set(edit self, piece: Piece, count: Size) { @counts[Int(piece)] = count }
+
+pub fn Tally.value_of(self, piece: Piece) -> Usd { piece.value * @get(piece) }
+
+pub fn Tally.total(self) -> Usd { Piece.all.sum(piece => @value_of(piece)) }
+
+expect Tally {}.total() == 0
+expect Tally.of([(:twenty, 3), (:dime, 4), (:quarter_roll, 2)]).total() == 80.40
+
+// That's $188 in notes, $1.91 in coins and $52.50 in rolls.
+expect Tally { counts: [1; piece_count] }.total() == 242.41

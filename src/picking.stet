@@ -4,7 +4,10 @@
 // works out every amount that the stacks can make, and then walks back from the best one.
 part proofs/picking
 
-pub type PieceCents = Int where 1 <= it <= 10_000
+// Every piece goes evenly into $100, so each stack can be counted out in bundles of that much.
+const bundle_cents = 10_000
+
+pub type PieceCents = Int where 1 <= it <= bundle_cents and bundle_cents % it == 0
 
 // Pieces of one value. `share` is how much of the target should come from them, relative to the
 // other stacks' shares. It only chooses among picks that are equally near the target.
@@ -31,6 +34,68 @@ pub fn pick(stacks: [Stack], target: Size) -> List<Int> {
   claim fits(result, stacks)
   claim every other: [Int] {
     if fits(other, stacks) { miss(result, stacks, target) <= miss(other, stacks, target) }
+  }
+
+  // The table grows with the target. But one bundle is as good as another, so most of a large
+  // target can be met by bundles first. What's left for the table is then a few thousand dollars at
+  // most, in the target or in the stacks.
+  var rest = copy stacks, left = target, bundled = List.filled(stacks.size, 0)
+  while left >= (stacks.size + 1) * bundle_cents {
+    invariant is_split(stacks, rest, bundled) and worth(bundled, stacks, 0) + left == target
+    invariant every gap: Int {
+      if gets_within(stacks, target, gap) { gets_within(rest, left, gap) }
+    }
+
+    at = next_to_bundle(rest, bundled) else break
+    spec before = rest
+    proof worth_of_change(bundled, stacks, at, bundled[at] + rest[at].bundle_size(), 0)
+    bundled[at] += rest[at].bundle_size()
+    rest[at].count -= rest[at].bundle_size()
+    proof bundle_loses_nothing(before, rest, at, left)
+    left -= bundle_cents
+  }
+
+  loose = pick_by_table(rest, left)
+  picks = List.filled_by(stacks.size, at => bundled[at] + loose[at])
+  proof worth_of_joined(bundled, loose, picks, stacks, 0)
+  proof worth_ignores_counts(loose, stacks, rest, 0)
+  prove every other: [Int] {
+    if fits(other, stacks) { gets_within(rest, left, miss(other, stacks, target)) }
+  } by {
+    prove gets_within(stacks, target, miss(other, stacks, target))
+  }
+
+  picks
+}
+
+fn Stack.bundle_size(self) -> Int { bundle_cents / @cents }
+
+// Of the stacks that would still have a bundle to spare, returns the one that's furthest behind its
+// share.
+fn next_to_bundle(stacks: [Stack], bundled: [Int]) -> Size? {
+  claim if result is some(at) { at < stacks.size and stacks[at].has_two_bundles() }
+
+  at = try List.filled_by(stacks.size, at => at).min_by(at => {
+    stack = stacks[at]
+    cents_after = bundled[at] * stack.cents + bundle_cents
+    (not stack.has_two_bundles(), stack.share == 0, cents_after / max(stack.share, 1))
+  })
+
+  if stacks[at].has_two_bundles() { at } else { none }
+}
+
+fn Stack.has_two_bundles(self) -> Bool { @count >= 2 * @bundle_size() }
+
+fn pick_by_table(stacks: [Stack], target: Size) -> List<Int> {
+  claim fits(result, stacks)
+  claim every other: [Int] {
+    if fits(other, stacks) { miss(result, stacks, target) <= miss(other, stacks, target) }
+  }
+
+  if target >= stacks.sum(stack => stack.count * stack.cents) {
+    whole = stacks.map(stack => Int(stack.count))
+    proof whole_is_most(stacks, whole)
+    return whole
   }
 
   // Picking nothing misses by the whole target, so no amount above twice that can be the nearest.

@@ -54,3 +54,18 @@ test "it makes the same amount as trying everything" (
   stacks = List.filled_by(5, at => stack(values[at], counts[at], shares[at]))
   expect cents_in(pick(stacks, target), stacks) == plain_nearest(stacks, target)
 }
+
+type Dozens = Int where 0 <= it <= 24
+
+test "bundles don't change the amount" (counts: [Dozens; 3], shares: [u8; 3], tens: u8) {
+  values: [PieceCents; 3] = [10_000, 5000, 2000]
+  stacks = List.filled_by(3, at => stack(values[at], counts[at], shares[at]))
+  target = 1000 * Int(tens)
+  expect cents_in(pick(stacks, target), stacks) == plain_nearest(stacks, target)
+}
+
+test "a large target is met, and by the shares" {
+  stacks = [stack(10_000, 999_999), stack(500, 999_999, 75), stack(100, 999_999, 25), stack(1, 7)]
+  expect pick(stacks, 100_000_007) == [0, 150_000, 250_000, 7]
+  expect pick(stacks, 1 << 50) == [999_999, 999_999, 999_999, 7]
+}

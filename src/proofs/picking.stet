@@ -77,3 +77,139 @@ proof fn table_has_pick(rows: [List<Bool>], stacks: [Stack], highest: Int, picks
     }
   }
 }
+
+proof fn whole_is_most(stacks: [Stack], whole: [Int]) {
+  require whole.size == stacks.size and every at in 0..stacks.size { whole[at] == stacks[at].count }
+  claim worth(whole, stacks, 0) == stacks.sum(stack => stack.count * stack.cents)
+  claim every other: [Int] {
+    if fits(other, stacks) { worth(other, stacks, 0) <= worth(whole, stacks, 0) }
+  }
+
+  worth_of_whole(stacks, whole, 0)
+  prove every other: [Int] {
+    if fits(other, stacks) { worth(other, stacks, 0) <= worth(whole, stacks, 0) }
+  } by {
+    fewer_are_worth_less(other, whole, stacks, 0)
+  }
+}
+
+proof fn worth_of_whole(stacks: [Stack], whole: [Int], from: Int) {
+  require whole.size == stacks.size and every at in 0..stacks.size { whole[at] == stacks[at].count }
+  require 0 <= from <= stacks.size
+  claim worth(whole, stacks, from) == stacks[from..].sum(stack => stack.count * stack.cents)
+
+  if from < stacks.size { worth_of_whole(stacks, whole, from + 1) }
+}
+
+proof fn fewer_are_worth_less(fewer: [Int], more: [Int], stacks: [Stack], from: Int) {
+  require fewer.size == more.size and every at in 0..more.size { fewer[at] <= more[at] }
+  claim worth(fewer, stacks, from) <= worth(more, stacks, from)
+
+  if 0 <= from < stacks.size { fewer_are_worth_less(fewer, more, stacks, from + 1) }
+}
+
+// Bundles
+
+spec fn per_bundle(stack: Stack) -> Int {
+  claim result >= 1 and result * stack.cents == bundle_cents
+
+  bundle_cents / stack.cents
+}
+
+spec fn gets_within(stacks: [Stack], target: Int, gap: Int) -> Bool {
+  any picks: [Int] { fits(picks, stacks) and miss(picks, stacks, target) <= gap }
+}
+
+spec fn has_same_pieces(a: [Stack], b: [Stack]) -> Bool {
+  a.size == b.size and every at in 0..a.size { a[at].cents == b[at].cents }
+}
+
+// Whether `rest` is what remains of `stacks` once `bundled` is taken out.
+spec fn is_split(stacks: [Stack], rest: [Stack], bundled: [Int]) -> Bool {
+  has_same_pieces(stacks, rest) and bundled.size == stacks.size and every at in 0..stacks.size {
+    bundled[at] >= 0 and rest[at].count + bundled[at] == stacks[at].count
+  }
+}
+
+// Whether `after` is `before` with a bundle taken from one stack, which still has another.
+spec fn gives_bundle(before: [Stack], after: [Stack], at: Int) -> Bool {
+  has_same_pieces(before, after)
+    and 0 <= at < before.size
+    and after[at].count == before[at].count - per_bundle(before[at])
+    and after[at].count >= per_bundle(before[at])
+    and every other in 0..before.size { other == at or after[other].count == before[other].count }
+}
+
+proof fn worth_of_change(picks: [Int], stacks: [Stack], at: Int, count: Int, from: Int) {
+  require picks.size == stacks.size and 0 <= at < picks.size and from >= 0
+  claim worth(picks.with_item_at(at, count), stacks, from)
+    == worth(picks, stacks, from)
+      + if from <= at { (count - picks[at]) * stacks[at].cents } else { 0 }
+
+  if from < picks.size { worth_of_change(picks, stacks, at, count, from + 1) }
+}
+
+proof fn worth_ignores_counts(picks: [Int], a: [Stack], b: [Stack], from: Int) {
+  require has_same_pieces(a, b)
+  claim worth(picks, a, from) == worth(picks, b, from)
+
+  if 0 <= from < a.size { worth_ignores_counts(picks, a, b, from + 1) }
+}
+
+proof fn worth_without_bundles(picks: [Int], stacks: [Stack], from: Int) {
+  require fits(picks, stacks) and 0 <= from <= stacks.size
+  require every at in 0..stacks.size { picks[at] < per_bundle(stacks[at]) }
+  claim worth(picks, stacks, from) <= (stacks.size - from) * bundle_cents
+
+  if from < stacks.size { worth_without_bundles(picks, stacks, from + 1) }
+}
+
+// Picks that hold a bundle can swap it for the one that was taken out. Those that hold none are at
+// least a bundle short of the target, so one more bundle brings them nearer.
+proof fn picks_survive_bundle(before: [Stack], after: [Stack], at: Int, target: Int, picks: [Int]) {
+  require gives_bundle(before, after, at) and target >= (before.size + 1) * bundle_cents
+  require fits(picks, before)
+  claim gets_within(after, target - bundle_cents, miss(picks, before, target))
+
+  holder = if picks[at] >= per_bundle(before[at]) {
+    some(at)
+  } else {
+    range_list(0, before.size).find_where(other => picks[other] >= per_bundle(before[other]))
+  }
+
+  if holder is some(other) {
+    swapped = picks.with_item_at(other, picks[other] - per_bundle(before[other]))
+    worth_of_change(picks, before, other, picks[other] - per_bundle(before[other]), 0)
+    worth_ignores_counts(swapped, before, after, 0)
+    prove fits(swapped, after)
+    prove miss(swapped, after, target - bundle_cents) == miss(picks, before, target)
+  } else {
+    worth_without_bundles(picks, before, 0)
+    worth_ignores_counts(picks, before, after, 0)
+    prove fits(picks, after)
+    prove miss(picks, after, target - bundle_cents) <= miss(picks, before, target)
+  }
+}
+
+proof fn bundle_loses_nothing(before: [Stack], after: [Stack], at: Int, target: Int) {
+  require gives_bundle(before, after, at) and target >= (before.size + 1) * bundle_cents
+  claim every gap: Int {
+    if gets_within(before, target, gap) { gets_within(after, target - bundle_cents, gap) }
+  }
+
+  prove every picks: [Int] {
+    if fits(picks, before) {
+      gets_within(after, target - bundle_cents, miss(picks, before, target))
+    }
+  } by {
+    picks_survive_bundle(before, after, at, target, picks)
+  }
+}
+
+proof fn worth_of_joined(a: [Int], b: [Int], joined: [Int], stacks: [Stack], from: Int) {
+  require a.size == joined.size and b.size == joined.size
+  require every at in 0..joined.size { joined[at] == a[at] + b[at] }
+  claim worth(joined, stacks, from) == worth(a, stacks, from) + worth(b, stacks, from)
+
+  if 0 <= from < stacks.size { worth_of_joined(a, b, joined, stacks, from + 1) }
+}

@@ -32,6 +32,17 @@ pub table Piece | kind: Kind | value: Usd | label: Str {
 
 pub const piece_count = Piece.all.size
 
+pub table Coin | loose: Piece | roll: Piece   | per_roll: Size {
+  dollar       | :dollar      | :dollar_roll  | 25
+  half         | :half        | :half_roll    | 20
+  quarter      | :quarter     | :quarter_roll | 40
+  dime         | :dime        | :dime_roll    | 50
+  nickel       | :nickel      | :nickel_roll  | 40
+  penny        | :penny       | :penny_roll   | 50
+}
+
+claim every coin: Coin { coin.roll.value == coin.loose.value * coin.per_roll }
+
 // How many there are of each piece.
 pub data Tally { counts: [Size; piece_count] = [0; piece_count] }
 
@@ -47,7 +58,20 @@ pub fn Tally.set(edit self, piece: Piece, count: Size) { @counts[Int(piece)] = c
 
 pub fn Tally.value_of(self, piece: Piece) -> Usd { piece.value * @get(piece) }
 
-pub fn Tally.total(self) -> Usd { Piece.all.sum(piece => @value_of(piece)) }
+pub fn Tally.total(self) -> Usd {
+  claim result.units == cents_in(self)
+
+  Piece.all.sum(piece => @value_of(piece))
+}
+
+pub spec fn cents_in(tally: Tally) -> Int {
+  Piece.all.sum(piece => tally.get(piece) * piece.value.units)
+}
+
+// The coins of one denomination, whether they're loose or in rolls.
+pub spec fn coins_in(tally: Tally, coin: Coin) -> Int {
+  tally.get(coin.loose) + tally.get(coin.roll) * coin.per_roll
+}
 
 expect Tally {}.total() == 0
 expect Tally.of([(:twenty, 3), (:dime, 4), (:quarter_roll, 2)]).total() == 80.40

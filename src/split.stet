@@ -1,16 +1,21 @@
 // Splits the counted drawer into tomorrow's starting change and the deposit.
-import ./cash { Piece, Tally, piece_count }
+part proofs/split
+
+import ./cash { Coin, Piece, Tally, cents_in, coins_in, piece_count }
 import ./money { Usd }
 import ./picking { Stack }
 
 pub type Split {
   pub readonly counted: Tally,
+  // The same money, after any rolls that the target needs have been opened.
+  pub readonly available: Tally,
   pub readonly target: Usd,
   pub readonly kept: Tally,
   pub readonly removed: Tally,
 }
+  claim is_opened_from(@available, @counted)
   claim every piece: Piece {
-    @kept.get(piece) + @removed.get(piece) == @counted.get(piece)
+    @kept.get(piece) + @removed.get(piece) == @available.get(piece)
   }
 
 // The percentage of the starting change that should be in each piece, if the drawer has enough.
@@ -31,12 +36,22 @@ table usual_share(piece: Piece) -> u8 {
   :dollar or :half or :dollar_roll or :half_roll => 0
 }
 
-pub spec fn cents_in(tally: Tally) -> Int {
-  Piece.all.sum(piece => tally.get(piece) * piece.value.units)
+// Whether `available` is `counted` with at most one roll of each coin opened.
+pub spec fn is_opened_from(available: Tally, counted: Tally) -> Bool {
+  (every piece: Piece {
+    if piece.kind is :note { available.get(piece) == counted.get(piece) }
+  })
+    and every coin: Coin {
+      coins_in(available, coin) == coins_in(counted, coin)
+        and 0 <= counted.get(coin.roll) - available.get(coin.roll) <= 1
+    }
 }
 
-pub spec fn is_within(part: Tally, whole: Tally) -> Bool {
-  every piece: Piece { part.get(piece) <= whole.get(piece) }
+// Whether `part` could be taken from `drawer` by someone who may open any number of rolls.
+pub spec fn can_take(part: Tally, drawer: Tally) -> Bool {
+  (every piece: Piece {
+    if piece.kind is :note { part.get(piece) <= drawer.get(piece) }
+  }) and every coin: Coin { coins_in(part, coin) <= coins_in(drawer, coin) }
 }
 
 pub spec fn cents_off(tally: Tally, target: Usd) -> Int { (cents_in(tally) - target.units).abs() }
@@ -44,14 +59,60 @@ pub spec fn cents_off(tally: Tally, target: Usd) -> Int { (cents_in(tally) - tar
 pub fn Split.choose(counted: Tally, target: Usd) -> Split {
   require target >= 0
   claim result.counted == counted and result.target == target
-  claim result.kept.total() + result.removed.total() == counted.total()
+
+  // No money appears or goes missing.
+  claim cents_in(result.kept) + cents_in(result.removed) == cents_in(counted)
+
+  // Nothing that the drawer allows is nearer to the target. So if that can be hit, it is.
   claim every other: Tally {
-    if is_within(other, counted) { cents_off(result.kept, target) <= cents_off(other, target) }
+    if can_take(other, counted) { cents_off(result.kept, target) <= cents_off(other, target) }
+  }
+
+  // One open roll of each coin is as good as all of them open.
+  var opened = counted
+  for coin in Coin.all { open_one_roll(edit opened, coin) }
+  var best = Split.without_opening_more(counted, opened, target)
+  spec nearest = cents_off(best.kept, target)
+  prove every other: Tally {
+    if can_take(other, counted) { nearest <= cents_off(other, target) }
+  } by {
+    one_open_roll_is_enough(other, counted, opened)
+  }
+
+  // Each roll stays sealed if the result is no worse for it.
+  for coin in Coin.all {
+    invariant best.counted == counted and best.target == target
+    invariant cents_off(best.kept, target) <= nearest
+
+    if not best.opens(coin) { continue }
+    var sealed = copy best.available
+    sealed.set(coin.loose, counted.get(coin.loose))
+    sealed.set(coin.roll, counted.get(coin.roll))
+    candidate = Split.without_opening_more(counted, sealed, target)
+    if candidate.excess().abs() <= best.excess().abs() { best = candidate }
+  }
+
+  proof split_keeps_value(best)
+  best
+}
+
+fn open_one_roll(edit tally: Tally, coin: Coin) {
+  if tally.get(coin.roll) == 0 { return }
+  tally.set(coin.roll, tally.get(coin.roll) - 1)
+  tally.set(coin.loose, tally.get(coin.loose) + coin.per_roll)
+}
+
+fn Split.without_opening_more(counted: Tally, available: Tally, target: Usd) -> Split {
+  require target >= 0
+  proved require is_opened_from(available, counted)
+  claim result.counted == counted and result.available == available and result.target == target
+  claim every other: Tally {
+    if is_within(other, available) { cents_off(result.kept, target) <= cents_off(other, target) }
   }
 
   stacks = Piece.all.map(piece => Stack {
     cents: piece.value.units,
-    count: counted.get(piece),
+    count: available.get(piece),
     share: usual_share(piece),
   })
 
@@ -60,36 +121,27 @@ pub fn Split.choose(counted: Tally, target: Usd) -> Split {
   for at in 0..piece_count {
     invariant every done in 0..at {
       kept.counts[done] == picks[done]
-        and removed.counts[done] == counted.counts[done] - picks[done]
+        and removed.counts[done] == available.counts[done] - picks[done]
     }
 
     kept.counts[at] = picks[at]
-    removed.counts[at] = counted.counts[at] - picks[at]
+    removed.counts[at] = available.counts[at] - picks[at]
   }
 
   proof worth_is_cents_in(picks, kept, stacks)
   prove every other: Tally {
-    if is_within(other, counted) { cents_off(kept, target) <= cents_off(other, target) }
+    if is_within(other, available) { cents_off(kept, target) <= cents_off(other, target) }
   } by {
     other_picks = Piece.all.map(piece => Int(other.get(piece)))
     worth_is_cents_in(other_picks, other, stacks)
     prove picking.fits(other_picks, stacks)
   }
 
-  Split { counted, target, kept, removed }
+  Split { counted, available, target, kept, removed }
 }
+
+// Whether the cashier has to open a roll of this coin.
+pub fn Split.opens(self, coin: Coin) -> Bool { @available.get(coin.roll) < @counted.get(coin.roll) }
 
 // How far the starting change is above its target. It's negative if it's below.
 pub fn Split.excess(self) -> Usd { @kept.total() - @target }
-
-proof fn worth_is_cents_in(picks: [Int], tally: Tally, stacks: [Stack]) {
-  require picks.size == piece_count and stacks.size == piece_count
-  require every at in 0..piece_count {
-    picks[at] == tally.counts[at] and stacks[at].cents == Piece.all[at].value.units
-  }
-
-  claim picking.worth(picks, stacks, 0) == cents_in(tally)
-  prove picking.worth(picks, stacks, 0) == cents_in(tally) by {
-    unfold picking.worth(picks, stacks, 0) 20
-  }
-}

@@ -36,3 +36,25 @@ test "the amount of any part of the drawer is hit exactly" (
 
   expect Split.choose(counted, wanted.total()).excess() == 0
 }
+
+fn opened_coins(split: Split) -> List<Coin> { Coin.all.filter(coin => split.opens(coin)) }
+
+test "a roll is opened if the target needs some of its coins" {
+  split =
+    Split.choose(Tally.of([(:twenty, 8), (:five, 1), (:quarter_roll, 3), (:penny_roll, 1)]), 148)
+  expect opened_coins(split) == [:quarter] and split.excess() == 0
+  expect split.kept == Tally.of([(:twenty, 6), (:five, 1), (:quarter, 12), (:quarter_roll, 2)])
+  expect split.removed == Tally.of([(:twenty, 2), (:quarter, 28), (:penny_roll, 1)])
+}
+
+test "no roll is opened if the target can be hit with them sealed" (
+  part: [Handful; piece_count],
+  rolls: [Handful; 6],
+) {
+  var wanted = Tally {}
+  for at, piece in Piece.all { wanted.set(piece, part[at]) }
+  var counted = copy wanted
+  for at, coin in Coin.all { counted.set(coin.roll, wanted.get(coin.roll) + rolls[at]) }
+
+  expect opened_coins(Split.choose(counted, wanted.total())) == []
+}

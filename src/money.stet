@@ -2,6 +2,9 @@
 
 pub type Usd = Decimal(2)
 
+// An amount that's typed in. The range keeps totals far from overflowing.
+pub type Amount = Usd where -999_999_999.99 <= it <= 999_999_999.99
+
 // As in $1,234.50 or -$3.00.
 pub fn dollars(amount: Usd) -> Text {
   sign = if amount < 0 { "-" } else { "" }

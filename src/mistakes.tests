@@ -1,0 +1,98 @@
+import ./cash { Tally }
+import ./day { Tender }
+
+fn cash(amount: Amount) -> Sale { Sale { amount, tender: :cash } }
+
+fn card(amount: Amount) -> Sale { Sale { amount, tender: :card } }
+
+// A day whose opening cash is whatever leaves it out by `difference`.
+fn day_off_by(
+  difference: Usd,
+  counts: [(Piece, Size)] = [],
+  sales: [Sale] = [],
+  payouts: [Amount] = [],
+) -> Day {
+  day = Day {
+    counted: Tally.of(counts),
+    sales: copy sales,
+    payouts: payouts.map(amount => Payout { amount, reason: "" }),
+  }
+
+  Day { ..day, opening: day.difference() - difference }
+}
+
+test "a drawer that balances needs no explanation" {
+  expect explanations(day_off_by(0, [(:one, 1), (:dollar, 1)], [card(5), card(5)])) == []
+}
+
+test "a shortage can be a card sale rung up as cash, and an excess the other way round" {
+  sales = [card(23.45), cash(7), cash(23.45)]
+  expect explanations(day_off_by(-23.45, sales: sales)) == [:wrong_tender(2)]
+  expect explanations(day_off_by(23.45, sales: sales)) == [:wrong_tender(0)]
+  expect explanations(day_off_by(-23.44, sales: sales)) == []
+}
+
+test "a refund that went to a card explains an excess" {
+  expect explanations(day_off_by(8.15, sales: [cash(-8.15)])) == [:wrong_tender(0)]
+}
+
+test "a missed roll comes before pieces that the drawer has none of" {
+  expect explanations(day_off_by(-10, [(:quarter_roll, 2)]))
+    == [:miscount(:quarter_roll, 1), :miscount(:ten, 1), :miscount(:half_roll, 1)]
+}
+
+test "only what was counted can have been counted twice" {
+  expect explanations(day_off_by(10, [(:quarter_roll, 2)])) == [:miscount(:quarter_roll, -1)]
+  expect explanations(day_off_by(0.03, [(:penny, 3)])) == [:miscount(:penny, -3)]
+  expect explanations(day_off_by(0.03, [(:penny, 2)])) == []
+  expect explanations(day_off_by(0.04, [(:penny, 9)])) == []
+}
+
+test "a note can be in the wrong slot, but not in a roll's" {
+  expect explanations(day_off_by(19, [(:twenty, 1), (:one, 1)])) == [:mixed_up(:twenty, :one)]
+  expect explanations(day_off_by(18, [(:twenty, 1), (:nickel_roll, 1)])) == []
+}
+
+test "a sale is repeated only if it follows its twin" {
+  expect explanations(day_off_by(-4.44, sales: [cash(4.44), cash(4.44), card(1), cash(4.44)]))
+    == [:wrong_tender(0), :wrong_tender(1), :wrong_tender(3), :repeated_sale(1)]
+}
+
+test "a payout that never left the drawer explains only an excess" {
+  expect explanations(day_off_by(12.34, payouts: [7, 12.34])) == [:unpaid_payout(1)]
+  expect explanations(day_off_by(-12.34, payouts: [7, 12.34])) == []
+}
+
+test "two digits can be swapped in a cash sale or a payout" {
+  expect explanations(day_off_by(-0.09, sales: [cash(12.54), card(12.54)], payouts: [3.67]))
+    == [:mistyped_sale(0, 12.45), :mistyped_payout(0, 3.76)]
+  expect with_digits_swapped(-0.05) == [-0.50]
+  expect with_digits_swapped(999_999_999.89) == [999_999_998.99, 999_999_999.98]
+}
+
+type Few = Int where 0 <= it <= 3
+
+test "a piece that's miscounted by one is always found" (
+  counts: [Few; 19],
+  piece: Piece,
+  is_extra: Bool,
+) {
+  var day = day_off_by(0, List.filled_by(19, at => (Piece.all[at], Size(counts[at]))))
+  missed = if is_extra or day.counted.get(piece) == 0 { -1 } else { 1 }
+  day.counted.set(piece, day.counted.get(piece) - missed)
+  expect explanations(day).has(:miscount(piece, missed))
+}
+
+test "a sale with the wrong tender is always found" (
+  others: List<(u16, Tender)>,
+  cents: u16,
+  tender: Tender,
+) {
+  sale = Sale { amount: Usd.units(Int(cents) + 1), tender }
+  sales = others.map(((units, paid_by)) => Sale { amount: Usd.units(units), tender: paid_by })
+  var day = day_off_by(0, sales: sales + [sale])
+  day.sales[others.size] = sale.with_other_tender()
+  found = explanations(day)
+  expect found.has(:wrong_tender(others.size))
+  expect found.all(mistake => mended(day, mistake).difference() == 0)
+}

@@ -2,30 +2,79 @@
 import extra/term_ui as ui
 import extra/tui { Style }
 import ./cash { Kind, Piece }
-import ./form { Form }
+import ./form { Form, Step, opening_row, target_row }
 import ./money { dollars }
 
 const strong = Style { bold: true }
+const muted = Style { dim: true }
+const warning = Style { color: :yellow, bold: true }
+
+const count_width = 7
+const amount_width = 16
 
 // This runs again after every key, so the form may change only inside a handler.
 pub fn show(edit form: Form) {
   ui.column(padding: (1, 0), () => {
-    ui.column(height: :fill, gap: 1, padding: (0, 1), () => count_page(edit form))
+    step_bar(form.step)
+    ui.separator()
+    ui.column(height: :fill, gap: 1, () => match form.step {
+      :start => start_page(edit form)
+      :count => count_page(edit form)
+    })
+
+    ui.label(form.notice, style: warning)
     ui.key_help()
   })
+
+  if ui.is_pressed(:tab, help: "next step") { form.next_step() }
+  if form.step != :start and ui.is_pressed(:tab, mods: :shift, help: "back") {
+    form.previous_step()
+  }
 
   if ui.is_pressed(:char('q'), help: "quit") { ui.quit() }
 }
 
-fn count_page(edit form: Form) {
-  ui.text("Type how many there are of each, then Enter. Count rolls as rolls, not as coins.")
-  ui.row(() => for kind in Kind.all { count_panel(form, kind) })
-  ui.label("Counted {dollars(form.counted.total())}", style: strong)
+fn step_bar(current: Step) {
+  ui.row(() => {
+    ui.label("Drawer closeout", style: strong)
+    ui.spacer()
+    for step in Step.all {
+      ui.label(" {step.title} ", style: Style {
+        reverse: step == current,
+        dim: Int(step) > Int(current),
+      })
+    }
+  })
+}
 
-  typing_keys(edit form)
-  if ui.is_pressed(:enter, help: "next") { form.enter() }
-  if ui.is_pressed(:up) { form.select(form.row - 1) }
-  if ui.is_pressed(:down) { form.select(form.row + 1) }
+fn start_page(edit form: Form) {
+  ui.text("Type each amount in dollars, like 150 or 150.25, then Enter.")
+  ui.column(() => {
+    ui.row(() => {
+      ui.label("Cash in the drawer at opening", width: :fixed(32))
+      field(
+        form,
+        opening_row,
+        if form.has_opening { dollars(form.day.opening) } else { "" },
+        amount_width,
+      )
+    })
+
+    ui.row(() => {
+      ui.label("Starting change for tomorrow", width: :fixed(32))
+      field(form, target_row, dollars(form.target()), amount_width)
+    })
+  })
+
+  ui.text("The expected cash stays hidden until the count, payouts and sales are in.", style: muted)
+  field_keys(edit form)
+}
+
+fn count_page(edit form: Form) {
+  ui.text("Type how many there are of each, then Enter. Count rolls as rolls, not coins.")
+  ui.row(() => for kind in Kind.all { count_panel(form, kind) })
+  ui.label("Counted {dollars(form.day.counted.total())}", style: strong)
+  field_keys(edit form)
 }
 
 fn count_panel(form: Form, kind: Kind) {
@@ -34,11 +83,11 @@ fn count_panel(form: Form, kind: Kind) {
     width: :fill,
     () => for piece in Piece.all {
       if piece.kind != kind { continue }
-      count = form.counted.get(piece)
+      count = form.day.counted.get(piece)
       ui.row(() => {
         ui.label(piece.label, width: :fixed(if kind is :note { 4 } else { 8 }))
-        field(form, Int(piece), "{count}", 7)
-        value = dollars(form.counted.value_of(piece))
+        field(form, Int(piece), "{count}", count_width)
+        value = dollars(form.day.counted.value_of(piece))
         ui.label(value, style: Style { dim: count == 0 }, align: :right, width: :fill)
       })
     },
@@ -47,13 +96,25 @@ fn count_panel(form: Form, kind: Kind) {
 
 // A value that can be typed over while its row is selected.
 fn field(form: Form, row: Size, value: Str, width: Size) {
-  is_selected = row == form.row
-  shown: Text = if is_selected and not form.typed.is_empty() { "{form.typed}_" } else { value }
-  ui.label(shown.pad_start(width), style: Style { reverse: is_selected }, width: :fixed(width))
+  shown = typed_over(form, row, value).last_bytes(width).pad_start(width)
+  ui.label(shown, style: Style { reverse: row == form.row }, width: :fixed(width))
 }
 
+fn typed_over(form: Form, row: Size, value: Str) -> Text {
+  if row == form.row and not form.typed.is_empty() { "{form.typed}_" } else { value }
+}
+
+fn field_keys(edit form: Form) {
+  if ui.is_pressed(:enter, help: "next") { form.enter() }
+  if ui.is_pressed(:up) { form.select(form.row - 1) }
+  if ui.is_pressed(:down) { form.select(form.row + 1) }
+  typing_keys(edit form)
+}
+
+// Marks that a field can't hold are typed too, and then refused. Skipping them would turn a count
+// of 1.5 into 15.
 fn typing_keys(edit form: Form) {
-  for char in "0123456789".chars {
+  for char in "0123456789.,-".chars {
     if ui.is_pressed(:char(char)) { form.type_char(char) }
   }
 

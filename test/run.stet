@@ -29,8 +29,8 @@ fn main() {
   :started(child) = exec.start(program, options) else panic("it didn't start")
   terminal = Exec.stream(child, :input) else panic("it has no terminal")
   var screen = tui.Pane.new(80, 24, 0)
-  wait_for(terminal, edit screen, "Counted $0.00")
-  terminal.add("2\r".bytes)
+  wait_for(terminal, edit screen, "Drawer closeout")
+  terminal.add("150\t2\r".bytes)
   wait_for(terminal, edit screen, "Counted $200.00")
   terminal.add("q".bytes)
 

@@ -1,7 +1,7 @@
 // What the cashier has entered, and what each action does to it. Nothing here knows of the screen.
 import ./cash { Piece, piece_count }
-import ./day { Day }
-import ./money { Amount, read_amount }
+import ./day { Day, Payout, Sale, Tender }
+import ./money { Amount, dollars, read_amount }
 
 // This keeps totals far from overflowing.
 const max_count = 999_999
@@ -9,6 +9,8 @@ const max_count = 999_999
 pub table Step | title: Str {
   start        | "Start"
   count        | "Count"
+  payouts      | "Payouts"
+  sales        | "Sales"
 }
 
 pub const opening_row = 0
@@ -20,7 +22,12 @@ table Refusal   | message: Str {
   not_an_amount | "Type dollars and cents like 1250.75, with no commas, and under a billion."
   negative      | "That amount can't be negative."
   no_opening    | "Enter the cash that the drawer opened with."
+  zero          | "That amount can't be zero."
+  unfinished    | "Add that amount to the list, or press Esc to drop it."
 }
+
+// What the cashier has to answer before doing anything else.
+pub type Question = payout_reason(Amount)
 
 pub type Form {
   pub readonly step: Step = :start,
@@ -31,6 +38,7 @@ pub type Form {
   pub readonly notice: Text = "",
   pub readonly day: Day = Day {},
   pub readonly has_opening: Bool = false,
+  pub readonly question: Question? = none,
   chosen_target: Amount? = none,
 }
 
@@ -43,7 +51,14 @@ pub fn Form.row_count(self) -> Size {
   match @step {
     :start => 2
     :count => piece_count
+    :payouts => @day.payouts.size + 1
+    :sales => @day.sales.size + 1
   }
+}
+
+// A list ends in a blank row, for its next entry.
+pub fn Form.is_on_blank_row(self) -> Bool {
+  @step is :payouts | :sales and @row + 1 == @row_count()
 }
 
 pub fn Form.type_char(edit self, char: Char) {
@@ -67,7 +82,59 @@ pub fn Form.select(edit self, row: Int) {
 }
 
 pub fn Form.enter(edit self) {
-  if @row + 1 < @row_count() { @select(@row + 1) } else { @next_step() }
+  if @is_on_blank_row() {
+    if @step is :sales { @add_sale(:cash) } else { @ask_for_reason() }
+  } else if @row + 1 < @row_count() {
+    @select(@row + 1)
+  } else {
+    @next_step()
+  }
+}
+
+pub fn Form.add_sale(edit self, tender: Tender) {
+  require @step is :sales and @is_on_blank_row()
+
+  if @typed.is_empty() { return }
+  amount = read_sale(@typed) catch refusal { return @refuse(refusal) }
+  @day.sales.push(Sale { amount, tender })
+  @row += 1
+  @discard_typed()
+}
+
+fn Form.ask_for_reason(edit self) {
+  if @typed.is_empty() { return }
+  amount = read_payout(@typed) catch refusal { return @refuse(refusal) }
+  @question = :payout_reason(amount)
+}
+
+pub fn Form.add_payout(edit self, reason: Str) {
+  some(:payout_reason(amount)) = @question else panic("no payout is waiting for a reason")
+  @day.payouts.push(Payout { amount, reason: reason.trim() })
+  @row += 1
+  @question = none
+  @discard_typed()
+}
+
+pub fn Form.dismiss_question(edit self) { @question = none }
+
+pub fn Form.switch_tender(edit self) {
+  require @step is :sales and not @is_on_blank_row()
+
+  if @leave_row() { @day.sales[@row] = @day.sales[@row].with_other_tender() }
+}
+
+// There's no undo, so the notice says enough to enter it again.
+pub fn Form.remove_entry(edit self) {
+  require @step is :payouts | :sales and not @is_on_blank_row()
+
+  @typed.clear()
+  if @step is :sales {
+    sale = @day.sales.remove(@row)
+    @notice = "Removed a {sale.tender.name} sale of {dollars(sale.amount)}."
+  } else {
+    payout = @day.payouts.remove(@row)
+    @notice = "Removed a payout of {dollars(payout.amount)}. {payout.reason}"
+  }
 }
 
 pub fn Form.next_step(edit self) {
@@ -86,7 +153,7 @@ pub fn Form.previous_step(edit self) {
 
 fn Form.open(edit self, step: Step) {
   @step = step
-  @row = 0
+  @row = if step is :payouts | :sales { @row_count() - 1 } else { 0 }
 }
 
 // Enters what was typed, or else says why it can't and returns false.
@@ -105,6 +172,9 @@ fn Form.leave_row(edit self) -> Bool {
 fn Form.refuse(edit self, refusal: Refusal) { @notice = refusal.message }
 
 fn Form.store_typed(edit self) {
+  // A new entry needs its tender or its reason, and moving away gives neither.
+  if @is_on_blank_row() { fail Refusal.unfinished }
+
   match @step {
     :start if @row == opening_row => {
       @day.opening = read_cash(@typed)
@@ -112,6 +182,8 @@ fn Form.store_typed(edit self) {
     }
     :start => @chosen_target = read_cash(@typed)
     :count => @day.counted.set(Piece.all[@row], read_count(@typed))
+    :payouts => @day.payouts[@row].amount = read_payout(@typed)
+    :sales => @day.sales[@row].amount = read_sale(@typed)
   }
 }
 
@@ -123,5 +195,17 @@ fn read_count(text: Str) -> Size {
 fn read_cash(text: Str) -> Amount {
   amount = read_amount(text) else fail Refusal.not_an_amount
   if amount < 0 { fail Refusal.negative }
+  amount
+}
+
+fn read_payout(text: Str) -> Amount {
+  amount = read_cash(text)
+  if amount == 0 { fail Refusal.zero }
+  amount
+}
+
+fn read_sale(text: Str) -> Amount {
+  amount = read_amount(text) else fail Refusal.not_an_amount
+  if amount == 0 { fail Refusal.zero }
   amount
 }

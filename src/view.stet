@@ -1,9 +1,10 @@
 // What the screen shows, and what each key does.
+import bytes { Bytes }
 import extra/term_ui as ui
 import extra/tui { Style }
 import ./cash { Kind, Piece }
 import ./form { Form, Step, opening_row, target_row }
-import ./money { dollars }
+import ./money { Amount, dollars }
 
 const strong = Style { bold: true }
 const muted = Style { dim: true }
@@ -20,6 +21,8 @@ pub fn show(edit form: Form) {
     ui.column(height: :fill, gap: 1, () => match form.step {
       :start => start_page(edit form)
       :count => count_page(edit form)
+      :payouts => payouts_page(edit form)
+      :sales => sales_page(edit form)
     })
 
     ui.label(form.notice, style: warning)
@@ -32,6 +35,7 @@ pub fn show(edit form: Form) {
   }
 
   if ui.is_pressed(:char('q'), help: "quit") { ui.quit() }
+  if form.question is some(:payout_reason(amount)) { reason_dialog(edit form, amount) }
 }
 
 fn step_bar(current: Step) {
@@ -92,6 +96,78 @@ fn count_panel(form: Form, kind: Kind) {
       })
     },
   )
+}
+
+fn payouts_page(edit form: Form) {
+  ui.text("Type each amount that was paid out of the drawer, then Enter.")
+  entry_list(edit form, "Payout", "Reason")
+}
+
+// There's no running total here, since it would give the expected cash away.
+fn sales_page(edit form: Form) {
+  ui.text("Type each sale, then Enter for cash or c for card. A refund is negative.")
+  entry_list(edit form, "Sale", "Paid by")
+}
+
+fn entry_list(edit form: Form, title: Str, detail_title: Str) {
+  columns = [
+    ui.TableColumn { title, width: :fixed(7), align: :right },
+    ui.TableColumn { title: "Amount", width: :fixed(amount_width), align: :right },
+    ui.TableColumn { title: " {detail_title}" },
+  ]
+  selected = ui.table_list(title, columns, form.row_count(), form.row, (row, column) => {
+    (amount, detail) = entry_cells(form, row)
+    match column {
+      0 => ui.label("{row + 1}", align: :right)
+      1 => ui.label(typed_over(form, row, amount).last_bytes(amount_width), align: :right)
+      else => ui.label(" {detail}")
+    }
+  })
+
+  if selected != form.row { form.select(selected) }
+
+  if form.step is :sales and form.is_on_blank_row() {
+    if ui.is_pressed(:enter, help: "cash") { form.enter() }
+    if ui.is_pressed(:char('c'), help: "card") { form.add_sale(:card) }
+  } else if ui.is_pressed(:enter, help: if form.is_on_blank_row() { "add" } else { "next" }) {
+    form.enter()
+  }
+
+  if not form.is_on_blank_row() {
+    if form.step is :sales and ui.is_pressed(:char(' '), help: "cash/card") { form.switch_tender() }
+    if ui.is_pressed(:char('x'), help: "remove") or ui.is_pressed(:delete) { form.remove_entry() }
+  }
+
+  typing_keys(edit form)
+}
+
+fn entry_cells(form: Form, row: Size) -> (Text, Text) {
+  if form.step is :sales and form.day.sales.get(row) is some(sale) {
+    (dollars(sale.amount), sale.tender.name)
+  } else if form.step is :payouts and form.day.payouts.get(row) is some(payout) {
+    (dollars(payout.amount), payout.reason)
+  } else {
+    ("_", "")
+  }
+}
+
+type Draft is Bytes { text: Text = "" }
+
+fn reason_dialog(edit form: Form, amount: Amount) {
+  ui.dialog("reason", "What was the {dollars(amount)} for?", () => {
+    ui.with_state(
+      "draft",
+      "reason",
+      Draft {},
+      bytes.try_decode<Draft>,
+      bytes.encode_to<Draft>,
+      (edit draft) => {
+        if ui.text_input("reason", edit draft.text) { form.add_payout(draft.text) }
+      },
+    )
+    if ui.is_pressed(:escape, help: "cancel") { form.dismiss_question() }
+    ui.label("Enter adds the payout.", style: muted)
+  })
 }
 
 // A value that can be typed over while its row is selected.

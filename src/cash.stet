@@ -16,13 +16,13 @@ pub table Piece | kind: Kind | value: Usd | label: Str {
   five          | :note      | 5          | "$5"
   two           | :note      | 2          | "$2"
   one           | :note      | 1          | "$1"
-  dollar        | :coin      | 1          | "Dollars"
+  dollar        | :coin      | 1          | "$1 coins"
   half          | :coin      | 0.50       | "Halves"
   quarter       | :coin      | 0.25       | "Quarters"
   dime          | :coin      | 0.10       | "Dimes"
   nickel        | :coin      | 0.05       | "Nickels"
   penny         | :coin      | 0.01       | "Pennies"
-  dollar_roll   | :roll      | 25         | "Dollars"
+  dollar_roll   | :roll      | 25         | "$1 coins"
   half_roll     | :roll      | 10         | "Halves"
   quarter_roll  | :roll      | 10         | "Quarters"
   dime_roll     | :roll      | 5          | "Dimes"
@@ -31,6 +31,15 @@ pub table Piece | kind: Kind | value: Usd | label: Str {
 }
 
 pub const piece_count = Piece.all.size
+
+// As in "$20 notes", "dimes" or "rolls of dimes".
+pub fn Piece.plural(self) -> Text {
+  match @kind {
+    :note => "{@label} notes"
+    :coin => @label.lower_ascii()
+    :roll => "rolls of {@label.lower_ascii()}"
+  }
+}
 
 pub table Coin | loose: Piece | roll: Piece   | per_roll: Size {
   dollar       | :dollar      | :dollar_roll  | 25

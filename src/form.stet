@@ -1,5 +1,6 @@
 // What the cashier has entered, and what each action does to it. Nothing here knows of the screen.
 import ./cash { Piece, piece_count }
+import ./closeout { Closeout }
 import ./day { Day, Payout, Sale, Tender }
 import ./money { Amount, dollars, read_amount }
 
@@ -11,7 +12,10 @@ pub table Step | title: Str {
   count        | "Count"
   payouts      | "Payouts"
   sales        | "Sales"
+  result       | "Result"
 }
+
+pub fn Step.is_entry(self) -> Bool { self is :start | :count | :payouts | :sales }
 
 pub const opening_row = 0
 pub const target_row = 1
@@ -27,7 +31,7 @@ table Refusal   | message: Str {
 }
 
 // What the cashier has to answer before doing anything else.
-pub type Question = payout_reason(Amount)
+pub type Question = payout_reason(Amount) | reveal
 
 pub type Form {
   pub readonly step: Step = :start,
@@ -39,8 +43,23 @@ pub type Form {
   pub readonly day: Day = Day {},
   pub readonly has_opening: Bool = false,
   pub readonly question: Question? = none,
+  pub readonly closeout: Closeout? = none,
   chosen_target: Amount? = none,
+  // The entries as they were when the expected cash was first revealed.
+  first_day: Day? = none,
 }
+  // There's nothing to reveal while entries are being made, and what's revealed is never stale.
+  claim @step.is_entry() == (@closeout is none)
+  claim if @closeout is some(shown) { shown.day == @day and @first_day is not none }
+
+  // The first entries are fixed for good, and only by leaving the last step that takes any.
+  claim every method {
+    if old @first_day is none {
+      @first_day is none or (old @step is :sales and @first_day == @day)
+    } else {
+      @first_day == old @first_day
+    }
+  }
 
 pub fn Form.new() -> Form { Form {} }
 
@@ -53,6 +72,7 @@ pub fn Form.row_count(self) -> Size {
     :count => piece_count
     :payouts => @day.payouts.size + 1
     :sales => @day.sales.size + 1
+    :result => 0
   }
 }
 
@@ -108,6 +128,8 @@ fn Form.ask_for_reason(edit self) {
 }
 
 pub fn Form.add_payout(edit self, reason: Str) {
+  require @step is :payouts
+
   some(:payout_reason(amount)) = @question else panic("no payout is waiting for a reason")
   @day.payouts.push(Payout { amount, reason: reason.trim() })
   @row += 1
@@ -144,7 +166,19 @@ pub fn Form.next_step(edit self) {
     return @refuse(:no_opening)
   }
 
-  if Step.all.get(Int(@step) + 1) is some(step) { @open(step) }
+  if @step is :sales and @first_day is none {
+    @question = :reveal
+  } else if Step.all.get(Int(@step) + 1) is some(step) {
+    @open(step)
+  }
+}
+
+pub fn Form.confirm_reveal(edit self) {
+  require @step is :sales and @first_day is none
+
+  @question = none
+  @first_day = @day
+  @open(:result)
 }
 
 pub fn Form.previous_step(edit self) {
@@ -152,6 +186,14 @@ pub fn Form.previous_step(edit self) {
 }
 
 fn Form.open(edit self, step: Step) {
+  proved require step.is_entry() or @first_day is not none
+
+  @closeout = if step.is_entry() {
+    none
+  } else {
+    Closeout.new(@day, @first_day else panic("it has been revealed"))
+  }
+
   @step = step
   @row = if step is :payouts | :sales { @row_count() - 1 } else { 0 }
 }
@@ -184,6 +226,7 @@ fn Form.store_typed(edit self) {
     :count => @day.counted.set(Piece.all[@row], read_count(@typed))
     :payouts => @day.payouts[@row].amount = read_payout(@typed)
     :sales => @day.sales[@row].amount = read_sale(@typed)
+    :result => panic("that step has nothing to type in")
   }
 }
 

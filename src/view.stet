@@ -3,12 +3,15 @@ import bytes { Bytes }
 import extra/term_ui as ui
 import extra/tui { Style }
 import ./cash { Kind, Piece }
+import ./closeout { Closeout }
 import ./form { Form, Step, opening_row, target_row }
 import ./money { Amount, dollars }
 
 const strong = Style { bold: true }
 const muted = Style { dim: true }
 const warning = Style { color: :yellow, bold: true }
+const good = Style { color: :green, bold: true }
+const bad = Style { color: :red, bold: true }
 
 const count_width = 7
 const amount_width = 16
@@ -23,6 +26,7 @@ pub fn show(edit form: Form) {
       :count => count_page(edit form)
       :payouts => payouts_page(edit form)
       :sales => sales_page(edit form)
+      :result => result_page(revealed(form))
     })
 
     ui.label(form.notice, style: warning)
@@ -35,7 +39,15 @@ pub fn show(edit form: Form) {
   }
 
   if ui.is_pressed(:char('q'), help: "quit") { ui.quit() }
-  if form.question is some(:payout_reason(amount)) { reason_dialog(edit form, amount) }
+  match form.question {
+    some(:payout_reason(amount)) => reason_dialog(edit form, amount)
+    some(:reveal) => reveal_dialog(edit form)
+    none => {}
+  }
+}
+
+fn revealed(form: Form) -> read Closeout {
+  form.closeout else panic("the form claims that this step has one")
 }
 
 fn step_bar(current: Step) {
@@ -168,6 +180,44 @@ fn reason_dialog(edit form: Form, amount: Amount) {
     if ui.is_pressed(:escape, help: "cancel") { form.dismiss_question() }
     ui.label("Enter adds the payout.", style: muted)
   })
+}
+
+fn reveal_dialog(edit form: Form) {
+  ui.dialog("reveal", "Reveal the expected cash?", () => {
+    ui.text(
+      "You've entered {form.day.payouts.size.with_noun("payout", "payouts")} and {form.day.sales.size.with_noun("sale", "sales")}. You can still correct the entries afterward, but the slip will say that you did."
+    )
+    ui.label("")
+    if ui.is_pressed(:char('y'), help: "reveal") { form.confirm_reveal() }
+    if is_declined("not yet") { form.dismiss_question() }
+    ui.key_help()
+  })
+}
+
+fn is_declined(help: Str) -> Bool {
+  ui.is_pressed(:char('n'), help: help) or ui.is_pressed(:escape)
+}
+
+fn result_page(closeout: Closeout) {
+  ui.column(
+    () => for (title, amount) in closeout.totals() {
+      ui.label("{title.pad_end(16)}{dollars(amount).pad_start(amount_width)}")
+    }
+  )
+  ui.column(() => {
+    ui.label(closeout.verdict(), style: if closeout.day.difference() == 0 { good } else { bad })
+    if closeout.change_warning() is some(text) { ui.text(text, style: muted) }
+  })
+
+  if closeout.causes_heading() is some(heading) {
+    ui.column(() => {
+      ui.text(heading)
+      ui.scroll_list("causes", closeout.causes.size, at => ui.row(() => {
+        ui.label("- ", width: :fixed(2))
+        ui.text(closeout.causes[at], width: :fill)
+      }))
+    })
+  }
 }
 
 // A value that can be typed over while its row is selected.

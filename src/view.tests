@@ -111,3 +111,68 @@ test "x removes an entry, and says what it was" {
 test "a long list scrolls to the row that's being typed" {
   expect after(to_sales + "1\r".repeat(60) + "77.1").screen.contains("77.1_")
 }
+
+// This day expects $178.25, and the count finds $168.25.
+const short_day = "150\t\r\r8\r\r\r\r8\r\r\r1\t12\rmilk\r\t30.25\r99c10\r"
+const to_result = short_day + "\ty"
+
+test "the expected cash is revealed only after the last step, and a yes" {
+  var register = after(short_day + "y\t")
+  expect register.screen.contains("You've entered 1 payout and 3 sales.")
+  register.press("\r\tn")
+  expect register.form.step == :sales and not register.screen.contains("178.25")
+  register.press("\ty")
+  expect register.screen.contains("Expected cash            $178.25")
+}
+
+test "a shortage is shown with its possible causes" {
+  screen = after(to_result).screen
+  expect screen.contains("The drawer is $10.00 short.")
+  expect screen.contains("A card sale of $10.00 may have been rung up as cash (no. 3).")
+  expect screen.contains("Recount the rolls of quarters: there may be 1, not 0.")
+}
+
+test "a difference that nothing matches gets no suggestion" {
+  screen = after(short_day + "-17.77\r\ty").screen
+  expect screen.contains("is $7.77 over") and screen.contains("No single simple mistake")
+}
+
+test "a correction shows at once, beside the first result" {
+  screen = after(to_result + "{back}{up} \t").screen
+  expect screen.contains("The drawer is balanced.") and not screen.contains("Recount")
+  expect screen.contains("Before that, it was $10.00 short.")
+}
+
+test "looking back, or choosing another target, isn't a correction" {
+  screen = after(to_result + back.repeat(4) + "\r100\t\t\t\t").screen
+  expect screen.contains("$10.00 short") and not screen.contains("Entries changed")
+}
+
+table Key    | sends: Str {
+  digit      | "7"
+  point      | "."
+  minus      | "-"
+  enter      | "\r"
+  next       | "\t"
+  next_again | "\t"
+  previous   | back
+  row_up     | up
+  row_down   | down
+  cancel     | escape
+  erase      | backspace
+  space      | " "
+  card       | "c"
+  remove     | "x"
+  yes        | "y"
+  no         | "n"
+}
+
+test "no keys get around the question, or break the form" (keys: List<Key>) {
+  var register = after(each("", to_count, to_payouts, short_day)), has_agreed = false
+  for key in keys.first_items(60) {
+    if key is :yes and register.screen.contains("Reveal the expected cash?") { has_agreed = true }
+    register.press(key.sends)
+    expect has_agreed
+      or not ["Expected cash", "The drawer", "178.25"].any(text => register.screen.contains(text))
+  }
+}

@@ -2,6 +2,7 @@
 import ./day { Day }
 import ./mistakes
 import ./money { Usd, dollars }
+import ./split { Split }
 import ./suggestions
 
 pub type Closeout {
@@ -9,17 +10,21 @@ pub type Closeout {
   // The difference that was first revealed, if any entry has changed since.
   pub readonly first_difference: Usd?,
   pub readonly causes: List<Text>,
+  pub readonly split: Split,
 }
+  claim @split.counted == @day.counted
 
 // `first_day` is the entries as they were when the expected cash was first revealed.
-pub fn Closeout.new(day: Day, first_day: Day) -> Closeout {
-  claim result.day == day
+pub fn Closeout.new(day: Day, first_day: Day, target: Usd) -> Closeout {
+  require target >= 0
+  claim result.day == day and result.split.target == target
   claim (result.first_difference is none) == (day == first_day)
 
   Closeout {
     day,
     first_difference: if day == first_day { none } else { first_day.difference() },
     causes: suggestions.describe(mistakes.explanations(day), day),
+    split: Split.choose(day.counted, target),
   }
 }
 

@@ -13,6 +13,7 @@ pub table Step | title: Str {
   payouts      | "Payouts"
   sales        | "Sales"
   result       | "Result"
+  deposit      | "Deposit"
 }
 
 pub fn Step.is_entry(self) -> Bool { self is :start | :count | :payouts | :sales }
@@ -50,7 +51,11 @@ pub type Form {
 }
   // There's nothing to reveal while entries are being made, and what's revealed is never stale.
   claim @step.is_entry() == (@closeout is none)
-  claim if @closeout is some(shown) { shown.day == @day and @first_day is not none }
+  claim if @closeout is some(shown) {
+    shown.day == @day
+      and shown.split.target == (@chosen_target else @day.opening)
+      and @first_day is not none
+  }
 
   // The first entries are fixed for good, and only by leaving the last step that takes any.
   claim every method {
@@ -72,7 +77,7 @@ pub fn Form.row_count(self) -> Size {
     :count => piece_count
     :payouts => @day.payouts.size + 1
     :sales => @day.sales.size + 1
-    :result => 0
+    :result | :deposit => 0
   }
 }
 
@@ -191,7 +196,7 @@ fn Form.open(edit self, step: Step) {
   @closeout = if step.is_entry() {
     none
   } else {
-    Closeout.new(@day, @first_day else panic("it has been revealed"))
+    Closeout.new(@day, @first_day else panic("it has been revealed"), @target())
   }
 
   @step = step
@@ -226,7 +231,7 @@ fn Form.store_typed(edit self) {
     :count => @day.counted.set(Piece.all[@row], read_count(@typed))
     :payouts => @day.payouts[@row].amount = read_payout(@typed)
     :sales => @day.sales[@row].amount = read_sale(@typed)
-    :result => panic("that step has nothing to type in")
+    :result | :deposit => panic("that step has nothing to type in")
   }
 }
 

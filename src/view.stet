@@ -6,6 +6,7 @@ import ./cash { Kind, Piece }
 import ./closeout { Closeout }
 import ./form { Form, Step, opening_row, target_row }
 import ./money { Amount, dollars }
+import ./slip
 
 const strong = Style { bold: true }
 const muted = Style { dim: true }
@@ -27,13 +28,14 @@ pub fn show(edit form: Form) {
       :payouts => payouts_page(edit form)
       :sales => sales_page(edit form)
       :result => result_page(revealed(form))
+      :deposit => deposit_page(revealed(form))
     })
 
     ui.label(form.notice, style: warning)
     ui.key_help()
   })
 
-  if ui.is_pressed(:tab, help: "next step") { form.next_step() }
+  if form.step != :deposit and ui.is_pressed(:tab, help: "next step") { form.next_step() }
   if form.step != :start and ui.is_pressed(:tab, mods: :shift, help: "back") {
     form.previous_step()
   }
@@ -218,6 +220,20 @@ fn result_page(closeout: Closeout) {
       }))
     })
   }
+}
+
+fn deposit_page(closeout: Closeout) {
+  ui.column(
+    () => for at, line in slip.instructions(closeout.split) {
+      ui.text(line, style: if at == 0 { strong } else { warning })
+    }
+  )
+
+  lines = slip.split_table(closeout.split)
+  ui.column(() => {
+    ui.label(lines[0], style: strong)
+    ui.scroll_list("pieces", lines.size - 1, at => ui.label(lines[at + 1]))
+  })
 }
 
 // A value that can be typed over while its row is selected.

@@ -176,3 +176,11 @@ test "no keys get around the question, or break the form" (keys: List<Key>) {
       or not ["Expected cash", "The drawer", "178.25"].any(text => register.screen.contains(text))
   }
 }
+
+test "the last step says what to keep and what to remove, for the target that was chosen" {
+  expect after(to_result + "\t").screen.contains("Deposit $20.00, and keep $148.25")
+  screen = after(to_result + back.repeat(4) + "\r103\t\t\t\t\t").screen
+  expect screen.contains("Deposit $65.25, and keep $103.00 as starting change.")
+  expect screen.lines()
+    .any(line => line.words().list() == ["$20", "notes", "8", "5", "3", "$60.00"])
+}

@@ -1,0 +1,88 @@
+// The deposit slip. The screen shows its part about the starting change in the same words.
+import printf
+import unicode
+import ./cash { Coin, Piece }
+import ./closeout { Closeout }
+import ./money { dollars }
+import ./split { Split }
+
+pub fn text(closeout: Closeout, closed_at: Str) -> Text {
+  sections = [
+    ["CASH DRAWER CLOSEOUT", closed_at],
+    instructions(closeout.split),
+    split_table(closeout.split),
+    aligned(closeout.totals().map(((title, amount)) => [title, dollars(amount)])),
+    outcome(closeout),
+    payouts(closeout),
+    ["Counted by ____________________   Checked by ____________________"],
+  ]
+  sections.filter(lines => not lines.is_empty()).map(lines => lines.join("\n")).join("\n\n") + "\n"
+}
+
+pub fn instructions(split: Split) -> List<Text> {
+  var lines: List<Text> = [
+    "Deposit {dollars(split.removed.total())}, and keep {dollars(split.kept.total())} as starting change.",
+  ]
+  if split.excess() != 0 {
+    direction = if split.excess() < 0 { "under" } else { "over" }
+    lines.push(
+      "The drawer can't make {dollars(split.target)}, so that's {dollars(split.excess().abs())} {direction} the target."
+    )
+  }
+
+  for coin in Coin.all {
+    if not split.opens(coin) { continue }
+    lines.push(
+      "First open one roll of {coin.loose.plural()}. Its {coin.per_roll} coins count as loose below."
+    )
+  }
+
+  lines
+}
+
+// A line of headings, a line for each piece that the drawer has, and a line of totals.
+pub fn split_table(split: Split) -> List<Text> {
+  var rows: List<List<Text>> = [["", "Count", "Keep", "Remove", "Deposit"]]
+  for piece in Piece.all {
+    if split.available.get(piece) == 0 { continue }
+    rows.push([
+      piece.plural(),
+      split.available.get(piece).with_commas(),
+      split.kept.get(piece).with_commas(),
+      split.removed.get(piece).with_commas(),
+      dollars(split.removed.value_of(piece)),
+    ])
+  }
+
+  rows.push([
+    "Total",
+    dollars(split.counted.total()),
+    dollars(split.kept.total()),
+    "",
+    dollars(split.removed.total()),
+  ])
+  aligned(rows)
+}
+
+fn outcome(closeout: Closeout) -> List<Text> {
+  var lines: List<Text> = [closeout.verdict()]
+  if closeout.change_warning() is some(warning) { lines.push(warning) }
+  if closeout.causes_heading() is some(heading) { lines.push(heading) }
+  lines + closeout.causes.map(cause => "- {cause}")
+}
+
+fn payouts(closeout: Closeout) -> List<Text> {
+  var lines = List<Text>()
+  for at, payout in closeout.day.payouts {
+    reason = printf.replace_control_chars(payout.reason)
+    lines.push("Payout {at + 1}: {dollars(payout.amount)} {reason}".trim_end())
+  }
+
+  lines
+}
+
+// Lines up a column of titles and the columns of numbers after it.
+fn aligned(rows: [List<Text>]) -> List<Text> {
+  table_text = unicode.format_table(rows, [:left, :right, :right, :right, :right])
+  table_text.lines().map(line => Text(line))
+}

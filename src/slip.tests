@@ -1,0 +1,69 @@
+import ./cash { Tally }
+import ./day { Day, Payout, Sale }
+
+test "the slip has the deposit, the totals, the causes and the payouts" {
+  day = Day {
+    opening: 150,
+    counted: Tally.of([(:twenty, 8), (:five, 2), (:one, 8), (:quarter, 1), (:dime_roll, 1)]),
+    payouts: [Payout { amount: 12, reason: "milk" }, Payout { amount: 1, reason: "" }],
+    sales: [Sale { amount: 46.25, tender: :cash }, Sale { amount: 23.45, tender: :cash }],
+  }
+
+  expect text(Closeout.new(day, day, 150), "2027-01-06 21:30 UTC") == """
+    CASH DRAWER CLOSEOUT
+    2027-01-06 21:30 UTC
+
+    Deposit $33.25, and keep $150.00 as starting change.
+
+                      Count     Keep  Remove  Deposit
+    $20 notes             8        7       1   $20.00
+    $5 notes              2        1       1    $5.00
+    $1 notes              8        5       3    $3.00
+    quarters              1        0       1    $0.25
+    rolls of dimes        1        0       1    $5.00
+    Total           $183.25  $150.00           $33.25
+
+    Opening cash   $150.00
+    Cash sales      $69.70
+    Payouts        -$13.00
+    Expected cash  $206.70
+    Counted        $183.25
+
+    The drawer is $23.45 short.
+    Any one of these would explain it to the cent:
+    - A card sale of $23.45 may have been rung up as cash (no. 2).
+
+    Payout 1: $12.00 milk
+    Payout 2: $1.00
+
+    Counted by ____________________   Checked by ____________________
+
+    """
+}
+
+test "it says which roll to open, and counts its coins as loose" {
+  split = Split.choose(Tally.of([(:twenty, 8), (:quarter_roll, 2)]), 155)
+  expect instructions(split) + split_table(split) == [
+    "Deposit $25.00, and keep $155.00 as starting change.",
+    "First open one roll of quarters. Its 40 coins count as loose below.",
+    "                     Count     Keep  Remove  Deposit",
+    "$20 notes                8        7       1   $20.00",
+    "quarters                40       20      20    $5.00",
+    "rolls of quarters        1        1       0    $0.00",
+    "Total              $180.00  $155.00           $25.00",
+  ]
+}
+
+test "it says by how much the target is missed" {
+  twenties = Tally.of([(:twenty, 9)])
+  expect instructions(Split.choose(twenties, 145)) == [
+    "Deposit $40.00, and keep $140.00 as starting change.",
+    "The drawer can't make $145.00, so that's $5.00 under the target.",
+  ]
+  expect instructions(Split.choose(twenties, 155))[1].contains("$5.00 over the target")
+}
+
+test "a payout's reason can't control the terminal that the slip is printed on" {
+  day = Day { payouts: [Payout { amount: 1, reason: "a\x1b[2Jb" }] }
+  expect not text(Closeout.new(day, day, 0), "").contains("\x1b")
+}

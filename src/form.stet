@@ -44,6 +44,8 @@ pub type Form {
   pub readonly day: Day = Day {},
   pub readonly has_opening: Bool = false,
   pub readonly question: Question? = none,
+  // What's been typed in answer to `:payout_reason`.
+  pub reason: Text = "",
   pub readonly closeout: Closeout? = none,
   chosen_target: Amount? = none,
   // The entries as they were when the expected cash was first revealed.
@@ -129,14 +131,15 @@ pub fn Form.add_sale(edit self, tender: Tender) {
 fn Form.ask_for_reason(edit self) {
   if @typed.is_empty() { return }
   amount = read_payout(@typed) catch refusal { return @refuse(refusal) }
+  @reason.clear()
   @question = :payout_reason(amount)
 }
 
-pub fn Form.add_payout(edit self, reason: Str) {
+pub fn Form.add_payout(edit self) {
   require @step is :payouts
 
   some(:payout_reason(amount)) = @question else panic("no payout is waiting for a reason")
-  @day.payouts.push(Payout { amount, reason: reason.trim() })
+  @day.payouts.push(Payout { amount, reason: @reason.trim() })
   @row += 1
   @question = none
   @discard_typed()

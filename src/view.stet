@@ -1,5 +1,4 @@
 // What the screen shows, and what each key does.
-import bytes { Bytes }
 import extra/term_ui as ui
 import extra/tui { Style }
 import ./cash { Kind, Piece }
@@ -165,20 +164,9 @@ fn entry_cells(form: Form, row: Size) -> (Text, Text) {
   }
 }
 
-type Draft is Bytes { text: Text = "" }
-
 fn reason_dialog(edit form: Form, amount: Amount) {
   ui.dialog("reason", "What was the {dollars(amount)} for?", () => {
-    ui.with_state(
-      "draft",
-      "reason",
-      Draft {},
-      bytes.try_decode<Draft>,
-      bytes.encode_to<Draft>,
-      (edit draft) => {
-        if ui.text_input("reason", edit draft.text) { form.add_payout(draft.text) }
-      },
-    )
+    if ui.text_input("reason", edit form.reason) { form.add_payout() }
     if ui.is_pressed(:escape, help: "cancel") { form.dismiss_question() }
     ui.label("Enter adds the payout.", style: muted)
   })

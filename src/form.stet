@@ -47,6 +47,7 @@ pub type Form {
   // What's been typed in answer to `:payout_reason`.
   pub reason: Text = "",
   pub readonly closeout: Closeout? = none,
+  is_accepted: Bool = false,
   chosen_target: Amount? = none,
   // The entries as they were when the expected cash was first revealed.
   first_day: Day? = none,
@@ -187,6 +188,17 @@ pub fn Form.confirm_reveal(edit self) {
   @question = none
   @first_day = @day
   @open(:result)
+}
+
+pub fn Form.accept(edit self) {
+  require @step is :deposit
+
+  @is_accepted = true
+}
+
+// The closeout that the cashier has asked for a slip of.
+pub fn Form.accepted(self) -> Closeout? {
+  if @is_accepted { @closeout } else { none }
 }
 
 pub fn Form.previous_step(edit self) {

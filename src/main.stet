@@ -1,24 +1,36 @@
-// closeout
+// closeout [FOLDER]
 //
-// A closing form for a cash drawer.
+// Runs the closing form on the terminal, and then saves and prints its slip.
 import cli
 import io
 import screen_io { ScreenIo }
+import system
 import terminal
+import zone
 import extra/term_ui as ui
+import ./closeout { Closeout }
 import ./form { Form }
+import ./slip
 import ./view
 
-// Closes out a cash drawer.
-data Options is cli.Cli {}
+// Counts a cash drawer, picks tomorrow's starting change and writes a deposit slip.
+data Options {
+  folder: cli.File?,  // where to save the slip (default: the current folder)
+}
+
+Options is cli.Cli { folder as "FOLDER" }
+
+// The one call that writes refuses a name that's taken, so no slip is ever replaced.
+claim never uses files except [io.save_new, io.stat, system.time_zone]
 
 // How long the program has to finish after a signal such as SIGTERM.
 const time_to_stop = 5s
 
 // Takes over the terminal, runs the view until it ends, and then puts the terminal back.
 fn run_on_screen(edit form: Form) -> ui.Ending {
+  options = ui.Options { uses_mouse: false, uses_alt: false }
   (ending, received) = terminal.full_screen(time_to_stop, screen => with ScreenIo = screen.io() {
-    ui.run(edit form, (edit draft, edit provider) => with ui.View = edit provider {
+    ui.run(edit form, options, (edit draft, edit provider) => with ui.View = edit provider {
       view.show(edit draft)
     })
   })
@@ -28,15 +40,58 @@ fn run_on_screen(edit form: Form) -> ui.Ending {
   ending
 }
 
+// Later slips of the same day are numbered from 2.
+fn save_slip(folder: Path, date: Str, text: Str) -> Path {
+  claim if succeeds { io.save_new returned _ }
+
+  var number = 1
+  loop {
+    name = if number == 1 { "slip-{date}.txt" } else { "slip-{date}-{number}.txt" }
+    path: Path = "{folder}/{name}"
+    io.save_new(path, text) catch io.Error { reason: :exists, .. } {
+      number += 1
+      continue
+    }
+
+    return path
+  }
+}
+
+// The slip is printed even if it can't be saved, so that the count isn't lost.
+fn deliver(closeout: Closeout, folder: Path) -> u8 {
+  claim if result == 0 { save_slip returned _ }
+
+  // The slip names its time zone, so UTC misleads nobody.
+  local = zone.local(system.time_zone()) catch _ { zone.Zone.new_utc() }
+  now = Clock.now()
+  text = slip.text(closeout, local.format("%Y-%m-%d %H:%M %Z", now))
+  path = save_slip(folder, local.format("%Y-%m-%d", now), text) catch e {
+    Console.print(text)
+    return io.report(1, "closeout: the slip wasn't saved, so copy it from above: {e}")
+  }
+
+  Console.print(text)
+  Console.print("Saved as {path.display()}")
+  0
+}
+
 fn main() -> u8 {
-  _ = cli.read<Options>("closeout") catch e { return cli.report(e) }
+  claim if result == 0 { save_slip returned _ or cli.report called }
+
+  options = cli.read<Options>("closeout") catch e { return cli.report(e) }
+  folder: Path = options.folder?.path() else "."
+
+  // It's better to hear of a wrong folder before counting than after.
+  found = io.stat(folder) catch e { return io.report(1, "closeout: {e}") }
+  if found?.kind != :folder {
+    return io.report(1, "closeout: {folder.display()} isn't a folder")
+  }
+
   var form = Form.new()
   ending = run_on_screen(edit form) catch e {
     return io.report(1, "closeout: can't use the terminal: {e}")
   }
 
-  match ending {
-    :quit => 0
-    :interrupted => 130  // as a shell reports Ctrl-C
-  }
+  if form.accepted() is some(closeout) { return deliver(closeout, folder) }
+  io.report(if ending is :interrupted { 130 } else { 1 }, "closeout: no slip was written")
 }

@@ -1,38 +1,108 @@
-// These tests run the real main on a fake terminal. Time is simulated, so waiting takes no time.
-import sockets { FakeSignals }
-import system { FakeEnv, FakeLog, FakeStdin, FakeStdout }
-import unix { FakeTerminal }
-
-with Env = FakeEnv.new(),
-  Log = FakeLog.new(),
-  Signals = FakeSignals.new(),
-  Stdin = FakeStdin { input: [], stays_open: true },
-  Stdout, Console = FakeStdout.new(),
-  Terminal = FakeTerminal.new()
-
-test "q quits, and the terminal is put back" {
-  // If the q were lost, the program would rightly keep running.
-  run_as_written()
-  Stdin.after(1s, "1")
-  Stdin.after(2s, "q")
-  expect main() == 0 and Terminal.mode is :normal
-  expect Stdout.out.contains("Drawer closeout")
+// These tests run the real main on a simulated machine, with a terminal of its own.
+import extra/tui
+import server/scenarios {
+  HostProcess, becomes_true, main_host, read_file, start_command, write_file,
 }
 
-test "Ctrl-C isn't a success" {
-  run_as_written()
-  Stdin.after(1s, "\x03")
-  expect main() == 130
+fn with_machine(scene: fn()) {
+  scenarios.run(main, autostart: false, files: [("slips/readme", "")], scene)
 }
 
-test "the terminal is put back after SIGTERM" {
-  run_as_written()  // If the signal were lost, the program would rightly keep running.
-  Signals.after(1s, :term)
-  _ = main()
-  expect Terminal.mode is :normal and Signals.exit_signal == :term
+fn screen(app: HostProcess) -> Text {
+  var pane = tui.Pane.new(80, 24, 0)
+  _ = pane.push(app.terminal_output().bytes)
+  pane.frame(0).text()
 }
 
-test "it says so if there's no terminal" {
-  Terminal.attached = false
-  expect main() == 1 and Log.lines.any(line => line.contains("can't use the terminal"))
+// Types the keys, and waits for the screen to show the text.
+fn press(app: HostProcess, keys: Str, expected: Str) {
+  app.type_text(keys)
+  expect becomes_true(1s, () => screen(app).contains(expected))
+}
+
+// Opens with $100, counts this many $100 notes, and stops at the last step.
+fn ready_to_write(arguments: Str, hundreds: Int) -> HostProcess {
+  app = start_command(arguments, has_terminal: true)
+  press(app, "", "Drawer closeout")
+  press(app, "100\t{hundreds}\t\t\ty\t", "write the slip")
+  app
+}
+
+fn slip_name(suffix: Str = "") -> Text { "slip-{zone.format("%Y-%m-%d", Clock.now())}{suffix}.txt" }
+
+fn holds(name: Str, text: Str) -> Bool { read_file(name) is some(saved) and saved.contains(text) }
+
+test "w saves the slip and prints it" with scenarios {
+  with_machine(() => {
+    app = ready_to_write("", 3)
+    press(app, "w", "Saved as ./{slip_name()}")
+    expect app.wait_for_exit(1s) == 0
+    expect holds(slip_name(), "Deposit $200.00, and keep $100.00")
+    expect screen(app).contains("The drawer is $200.00 over.")
+  })
+}
+
+test "registers that close at the same time each get a slip, and leave earlier ones alone"
+    with scenarios {
+  with_machine(() => {
+    write_file("slips/{slip_name()}", "this morning")
+    apps = [ready_to_write("slips", 2), ready_to_write("slips", 3)]
+    for app in apps { app.type_text("w") }
+    for app in apps { expect app.wait_for_exit(1m) == 0 }
+
+    expect read_file("slips/{slip_name()}") == "this morning"
+    for deposit in ["Deposit $100.00", "Deposit $200.00"] {
+      expect ["-2", "-3"].count(suffix => holds("slips/{slip_name(suffix)}", deposit)) == 1
+    }
+  })
+}
+
+test "a slip that can't be saved is still printed" with scenarios {
+  with_machine(() => {
+    app = ready_to_write("", 3)
+    main_host().edit_disk(disk => disk.free_bytes = 0)
+    app.type_text("w")
+    expect app.wait_for_exit(1m) == 1 and read_file(slip_name()) is none
+    expect app.terminal_output().contains("CASH DRAWER CLOSEOUT")
+    expect screen(app).contains("the slip wasn't saved")
+  })
+}
+
+test "quitting writes no slip, and isn't a success" with scenarios {
+  with_machine(() => {
+    app = ready_to_write("", 3)
+    press(app, "q", "no slip was written")
+    expect app.wait_for_exit(1s) == 1 and read_file(slip_name()) is none
+  })
+}
+
+test "Ctrl-C isn't a success" with scenarios {
+  with_machine(() => {
+    app = ready_to_write("", 3)
+    press(app, "\x03", "no slip was written")
+    expect app.wait_for_exit(1s) == 130 and read_file(slip_name()) is none
+  })
+}
+
+test "the terminal is put back after SIGTERM" with scenarios {
+  with_machine(() => {
+    app = ready_to_write("", 3)
+    app.signal(:term)
+    expect app.wait_for_exit(1m) == 143 and read_file(slip_name()) is none
+    expect not screen(app).contains("Drawer closeout")
+  })
+}
+
+test "a wrong folder is reported before the count begins" with scenarios {
+  with_machine(() => {
+    app = start_command(each("nowhere", "slips/readme"), has_terminal: true)
+    expect app.wait_for_exit(1s) == 1 and screen(app).contains("isn't a folder")
+  })
+}
+
+test "it says so if there's no terminal" with scenarios {
+  with_machine(() => {
+    app = start_command("")
+    expect app.wait_for_exit(1s) == 1 and app.stderr().contains("can't use the terminal")
+  })
 }

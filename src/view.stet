@@ -27,7 +27,7 @@ pub fn show(edit form: Form) {
       :payouts => payouts_page(edit form)
       :sales => sales_page(edit form)
       :result => result_page(revealed(form))
-      :deposit => deposit_page(revealed(form))
+      :deposit => deposit_page(edit form)
     })
 
     ui.label(form.notice, style: warning)
@@ -210,7 +210,8 @@ fn result_page(closeout: Closeout) {
   }
 }
 
-fn deposit_page(closeout: Closeout) {
+fn deposit_page(edit form: Form) {
+  closeout = revealed(form)
   ui.column(
     () => for at, line in slip.instructions(closeout.split) {
       ui.text(line, style: if at == 0 { strong } else { warning })
@@ -222,6 +223,11 @@ fn deposit_page(closeout: Closeout) {
     ui.label(lines[0], style: strong)
     ui.scroll_list("pieces", lines.size - 1, at => ui.label(lines[at + 1]))
   })
+
+  if ui.is_pressed(:char('w'), help: "write the slip") {
+    form.accept()
+    ui.quit()
+  }
 }
 
 // A value that can be typed over while its row is selected.

@@ -32,7 +32,10 @@ fn main() {
   wait_for(terminal, edit screen, "Drawer closeout")
   terminal.add("150\t2\r".bytes)
   wait_for(terminal, edit screen, "Counted $200.00")
-  terminal.add("q".bytes)
+  terminal.add("\t\t50\r\ty".bytes)
+  wait_for(terminal, edit screen, "The drawer is balanced.")
+  terminal.add("\tw".bytes)
+  wait_for(terminal, edit screen, "Saved as ./slip-")
 
   // Read to the end, since it can't end while the terminal's buffer is full.
   while tasks.limit_waits(10s, () => terminal.next()) is not none {}

@@ -32,7 +32,7 @@ table Refusal   | message: Str {
 }
 
 // What the cashier has to answer before doing anything else.
-pub type Question = payout_reason(Amount) | reveal
+pub type Question = payout_reason(Amount) | reveal | quit
 
 pub type Form {
   pub readonly step: Step = :start,
@@ -145,6 +145,11 @@ pub fn Form.add_payout(edit self) {
   @question = none
   @discard_typed()
 }
+
+// Nothing can be entered before the opening cash or the target is.
+pub fn Form.is_blank(self) -> Bool { not @has_opening and @chosen_target is none }
+
+pub fn Form.ask_to_quit(edit self) { @question = :quit }
 
 pub fn Form.dismiss_question(edit self) { @question = none }
 

@@ -71,7 +71,7 @@ test "a slip that can't be saved is still printed" with scenarios {
 test "quitting writes no slip, and isn't a success" with scenarios {
   with_machine(() => {
     app = ready_to_write("", 3)
-    press(app, "q", "no slip was written")
+    press(app, "qy", "no slip was written")
     expect app.wait_for_exit(1s) == 1 and read_file(slip_name()) is none
   })
 }
@@ -79,6 +79,7 @@ test "quitting writes no slip, and isn't a success" with scenarios {
 test "Ctrl-C isn't a success" with scenarios {
   with_machine(() => {
     app = ready_to_write("", 3)
+    press(app, "\x03", "Quit without a slip?")
     press(app, "\x03", "no slip was written")
     expect app.wait_for_exit(1s) == 130 and read_file(slip_name()) is none
   })

@@ -39,10 +39,21 @@ pub fn show(edit form: Form) {
     form.previous_step()
   }
 
-  if ui.is_pressed(:char('q'), help: "quit") { ui.quit() }
+  if ui.is_pressed(:char('q'), help: "quit") {
+    if form.is_blank() { ui.quit() } else { form.ask_to_quit() }
+  }
+
+  // Ctrl-C asks too, even from a dialog. A second one is left to interrupt the program.
+  ui.intercept_keys(event => {
+    should_ask = event is :key(:char('c'), :ctrl) and not form.is_blank() and form.question != :quit
+    if should_ask { form.ask_to_quit() }
+    should_ask
+  })
+
   match form.question {
     some(:payout_reason(amount)) => reason_dialog(edit form, amount)
     some(:reveal) => reveal_dialog(edit form)
+    some(:quit) => quit_dialog(edit form)
     none => {}
   }
 }
@@ -180,6 +191,16 @@ fn reveal_dialog(edit form: Form) {
     ui.label("")
     if ui.is_pressed(:char('y'), help: "reveal") { form.confirm_reveal() }
     if is_declined("not yet") { form.dismiss_question() }
+    ui.key_help()
+  })
+}
+
+fn quit_dialog(edit form: Form) {
+  ui.dialog("quit", "Quit without a slip?", () => {
+    ui.text("Everything that you've entered will be lost.")
+    ui.label("")
+    if ui.is_pressed(:char('y'), help: "quit") { ui.quit() }
+    if is_declined("go on") { form.dismiss_question() }
     ui.key_help()
   })
 }

@@ -184,3 +184,16 @@ test "the last step says what to keep and what to remove, for the target that wa
   expect screen.lines()
     .any(line => line.words().list() == ["$20", "notes", "8", "5", "3", "$60.00"])
 }
+
+test "a blank form quits at once, and one with entries asks first" {
+  quit = each("q", "\x03")
+  expect after(quit).session.has_quit()
+  expect after(short_day + quit + "y").session.has_quit()
+  register = after(short_day + quit + each("n", escape, "\r"))
+  expect not register.session.has_quit() and register.form.day.sales.size == 3
+}
+
+test "Ctrl-C asks first from a dialog too" {
+  register = after(to_payouts + "5\rmi\x03")
+  expect not register.session.has_quit() and register.screen.contains("Quit without a slip?")
+}

@@ -3,6 +3,7 @@ import ./cash { Piece, piece_count }
 import ./closeout { Closeout }
 import ./day { Day, Payout, Sale, Tender }
 import ./money { Amount, dollars, read_amount }
+import ./pasting
 
 // This keeps totals far from overflowing.
 const max_count = 999_999
@@ -22,13 +23,14 @@ pub const opening_row = 0
 pub const target_row = 1
 
 // Why what was typed can't be entered.
-table Refusal   | message: Str {
-  not_a_count   | "A count is a whole number from 0 to 999,999."
-  not_an_amount | "Type dollars and cents like 1250.75, with no commas, and under a billion."
-  negative      | "That amount can't be negative."
-  no_opening    | "Enter the cash that the drawer opened with."
-  zero          | "That amount can't be zero."
-  unfinished    | "Add that amount to the list, or press Esc to drop it."
+table Refusal     | message: Str {
+  not_a_count     | "A count is a whole number from 0 to 999,999."
+  not_an_amount   | "Type dollars and cents like 1250.75, with no commas, and under a billion."
+  negative        | "That amount can't be negative."
+  no_opening      | "Enter the cash that the drawer opened with."
+  zero            | "That amount can't be zero."
+  unfinished      | "Add that amount to the list, or press Esc to drop it."
+  paste_elsewhere | "Only the sales list can be pasted."
 }
 
 // What the cashier has to answer before doing anything else.
@@ -127,6 +129,20 @@ pub fn Form.add_sale(edit self, tender: Tender) {
   @day.sales.push(Sale { amount, tender })
   @row += 1
   @discard_typed()
+}
+
+// Adds all of the sales or none, so that a list can be mended and pasted again.
+pub fn Form.paste(edit self, text: Str) {
+  if @step != :sales { return @refuse(:paste_elsewhere) }
+  if not @leave_row() { return }
+  sales = pasting.read_sales(text) catch bad {
+    @notice = "Nothing was added. Line {bad.number} should be like \"12.50 cash\" or \"8 card\"."
+    return
+  }
+
+  @notice = "Added {sales.size.with_noun("sale", "sales")}."
+  @day.sales += sales
+  @row = @day.sales.size
 }
 
 fn Form.ask_for_reason(edit self) {

@@ -129,7 +129,9 @@ fn payouts_page(edit form: Form) {
 
 // There's no running total here, since it would give the expected cash away.
 fn sales_page(edit form: Form) {
-  ui.text("Type each sale, then Enter for cash or c for card. A refund is negative.")
+  ui.text(
+    "Type each sale, then Enter for cash or c for card. A refund is negative.\nOr paste a list, with lines like \"12.50 cash\" and \"8 card\"."
+  )
   entry_list(edit form, "Sale", "Paid by")
 }
 
@@ -274,6 +276,12 @@ fn typing_keys(edit form: Form) {
   for char in "0123456789.,-".chars {
     if ui.is_pressed(:char(char)) { form.type_char(char) }
   }
+
+  ui.on_event(event => {
+    :paste(text) = event else return false
+    form.paste(text)
+    true
+  })
 
   if ui.is_pressed(:backspace) { form.backspace() }
   if not form.typed.is_empty() and ui.is_pressed(:escape, help: "cancel") { form.discard_typed() }

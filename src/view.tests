@@ -197,3 +197,16 @@ test "Ctrl-C asks first from a dialog too" {
   register = after(to_payouts + "5\rmi\x03")
   expect not register.session.has_quit() and register.screen.contains("Quit without a slip?")
 }
+
+fn pasted(text: Str) -> Text { "\x1b[200~{text}\x1b[201~" }
+
+test "a pasted list goes after the sales that were typed" {
+  register = after(to_sales + "1\r{up}" + pasted("2 card\r3 cash\r") + "4c")
+  expect register.form.day.sales == [cash(1), card(2), cash(3), card(4)]
+}
+
+test "a paste with a bad line, or on another step, adds nothing" {
+  register = after(to_sales + pasted("2 card\r3"))
+  expect register.form.day.sales == [] and register.screen.contains("Nothing was added. Line 2")
+  expect after(to_count + pasted("2 card")).screen.contains("Only the sales list can be pasted.")
+}

@@ -43,7 +43,7 @@ pub fn Closeout.verdict(self) -> Text { "The drawer is {standing(@day.difference
 
 pub fn Closeout.change_warning(self) -> Text? {
   first = try @first_difference
-  "Entries changed after the reveal. Before that, it was {standing(first)}."
+  "Entries changed after the expected cash was shown. At first: {standing(first)}."
 }
 
 // What to say above the causes. A drawer that balances has none.

@@ -123,14 +123,16 @@ fn count_panel(form: Form, kind: Kind) {
 }
 
 fn payouts_page(edit form: Form) {
-  ui.text("Type each amount that was paid out of the drawer, then Enter.")
+  ui.text(
+    "Type each amount that was paid out of the drawer, then Enter.\nUp goes back to correct one."
+  )
   entry_list(edit form, "Payout", "Reason")
 }
 
 // There's no running total here, since it would give the expected cash away.
 fn sales_page(edit form: Form) {
   ui.text(
-    "Type each sale, then Enter for cash or c for card. A refund is negative.\nOr paste a list, with lines like \"12.50 cash\" and \"8 card\"."
+    "Type each sale, then Enter for cash or c for card. A refund is negative.\nOr paste a list, with lines like \"12.50 cash\" and \"8 card\". Up corrects one."
   )
   entry_list(edit form, "Sale", "Paid by")
 }
@@ -188,7 +190,7 @@ fn reason_dialog(edit form: Form, amount: Amount) {
 fn reveal_dialog(edit form: Form) {
   ui.dialog("reveal", "Reveal the expected cash?", () => {
     ui.text(
-      "You've entered {form.day.payouts.size.with_noun("payout", "payouts")} and {form.day.sales.size.with_noun("sale", "sales")}. You can still correct the entries afterward, but the slip will say that you did."
+      "You've counted {dollars(form.day.counted.total())}, with {form.day.payouts.size.with_noun("payout", "payouts")} and {form.day.sales.size.with_noun("sale", "sales")}. You can still correct the entries afterward, but the slip will say that you did."
     )
     ui.label("")
     if ui.is_pressed(:char('y'), help: "reveal") { form.confirm_reveal() }
@@ -245,6 +247,8 @@ fn deposit_page(edit form: Form) {
   ui.column(() => {
     ui.label(lines[0], style: strong)
     ui.scroll_list("pieces", lines.size - 1, at => ui.label(lines[at + 1]))
+    (first, end) = ui.visible_items("pieces")
+    if end - first < lines.size - 1 { ui.label("Up and Down show the rest.", style: warning) }
   })
 
   if ui.is_pressed(:char('w'), help: "write the slip") {
@@ -265,7 +269,7 @@ fn typed_over(form: Form, row: Size, value: Str) -> Text {
 
 fn field_keys(edit form: Form) {
   if ui.is_pressed(:enter, help: "next") { form.enter() }
-  if ui.is_pressed(:up) { form.select(form.row - 1) }
+  if ui.is_pressed(:up, help: "previous") { form.select(form.row - 1) }
   if ui.is_pressed(:down) { form.select(form.row + 1) }
   typing_keys(edit form)
 }

@@ -118,7 +118,7 @@ const to_result = short_day + "\ty"
 
 test "the expected cash is revealed only after the last step, and a yes" {
   var register = after(short_day + "y\t")
-  expect register.screen.contains("You've entered 1 payout and 3 sales.")
+  expect register.screen.contains("You've counted $168.25, with 1 payout and 3")
   register.press("\r\tn")
   expect register.form.step == :sales and not register.screen.contains("178.25")
   register.press("\ty")
@@ -140,7 +140,7 @@ test "a difference that nothing matches gets no suggestion" {
 test "a correction shows at once, beside the first result" {
   screen = after(to_result + "{back}{up} \t").screen
   expect screen.contains("The drawer is balanced.") and not screen.contains("Recount")
-  expect screen.contains("Before that, it was $10.00 short.")
+  expect screen.contains("At first: $10.00 short.")
 }
 
 test "looking back, or choosing another target, isn't a correction" {
@@ -209,4 +209,12 @@ test "a paste with a bad line, or on another step, adds nothing" {
   register = after(to_sales + pasted("2 card\r3"))
   expect register.form.day.sales == [] and register.screen.contains("Nothing was added. Line 2")
   expect after(to_count + pasted("2 card")).screen.contains("Only the sales list can be pasted.")
+}
+
+test "a deposit that doesn't fit on the screen says so, and scrolls" {
+  expect not after(to_result + "\t").screen.contains("show the rest")
+  var register = after(to_count + "1\r".repeat(19) + "\t\ty\t")
+  expect register.screen.contains("show the rest") and not register.screen.contains("Total")
+  register.press(down.repeat(5))
+  expect register.screen.contains("Total")
 }

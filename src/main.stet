@@ -28,7 +28,8 @@ const time_to_stop = 5s
 
 // Takes over the terminal, runs the view until it ends, and then puts the terminal back.
 fn run_on_screen(edit form: Form) -> ui.Ending {
-  options = ui.Options { uses_mouse: false, uses_alt: false }
+  // A paste has to arrive whole, since it's taken or refused whole.
+  options = ui.Options { uses_mouse: false, uses_alt: false, max_paste_bytes: Size.largest() }
   (ending, received) = terminal.full_screen(time_to_stop, screen => with ScreenIo = screen.io() {
     ui.run(edit form, options, (edit draft, edit provider) => with ui.View = edit provider {
       view.show(edit draft)

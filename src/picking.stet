@@ -178,12 +178,20 @@ fn nearest_count(stack: Stack, later: [Bool], left: Int, wanted_cents: Int) -> I
 
   var best: Int? = none
   for count in 0..min(stack.count, left / stack.cents) + 1 {
+    invariant if best is some(found) {
+      found <= stack.count and leaves_makeable(later, stack.cents, left, found)
+    } else {
+      every tried in 0..count { not leaves_makeable(later, stack.cents, left, tried) }
+    }
+
     if not later[left - count * stack.cents] { continue }
     is_nearer = best is not some(so_far)
       or (count * stack.cents - wanted_cents).abs() < (so_far * stack.cents - wanted_cents).abs()
     if is_nearer { best = count }
   }
 
+  // So the search can't meet its claims by giving up.
+  prove best is not none
   best else panic("the table says that some count works")
 }
 

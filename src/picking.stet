@@ -42,6 +42,8 @@ pub fn pick(stacks: [Stack], target: Size) -> List<Int> {
   var rest = copy stacks, left = target, bundled = List.filled(stacks.size, 0)
   while left >= (stacks.size + 1) * bundle_cents {
     invariant is_split(stacks, rest, bundled) and worth(bundled, stacks, 0) + left == target
+
+    // However near the stacks could get to the target, the rest can get as near to what's left.
     invariant every gap: Int {
       if gets_within(stacks, target, gap) { gets_within(rest, left, gap) }
     }
@@ -61,8 +63,6 @@ pub fn pick(stacks: [Stack], target: Size) -> List<Int> {
   proof worth_ignores_counts(loose, stacks, rest, 0)
   prove every other: [Int] {
     if fits(other, stacks) { gets_within(rest, left, miss(other, stacks, target)) }
-  } by {
-    prove gets_within(stacks, target, miss(other, stacks, target))
   }
 
   picks
@@ -122,11 +122,7 @@ fn makeable_amounts(stacks: [Stack], highest: Size) -> List<List<Bool>> {
 
   var rows = List.filled(stacks.size + 1, List.filled(highest + 1, false))
   rows[stacks.size][0] = true
-  for at in reverse 0..stacks.size {
-    invariant is_table_of(rows, stacks, highest, at)
-
-    rows[at] = with_stack(rows[at + 1], stacks[at])
-  }
+  for at in reverse 0..stacks.size { rows[at] = with_stack(rows[at + 1], stacks[at]) }
 
   rows
 }

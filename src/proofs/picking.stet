@@ -60,10 +60,7 @@ proof fn table_has_zero(rows: [List<Bool>], stacks: [Stack], highest: Int, at: I
   require highest >= 0 and is_table_of(rows, stacks, highest, 0) and 0 <= at <= stacks.size
   claim rows[at][0]
 
-  if at < stacks.size {
-    table_has_zero(rows, stacks, highest, at + 1)
-    prove leaves_makeable(rows[at + 1], stacks[at].cents, 0, 0)
-  }
+  if at < stacks.size { table_has_zero(rows, stacks, highest, at + 1) }
 }
 
 proof fn table_has_pick(rows: [List<Bool>], stacks: [Stack], highest: Int, picks: [Int], at: Int) {
@@ -181,13 +178,8 @@ proof fn picks_survive_bundle(before: [Stack], after: [Stack], at: Int, target: 
     swapped = picks.with_item_at(other, picks[other] - per_bundle(before[other]))
     worth_of_change(picks, before, other, picks[other] - per_bundle(before[other]), 0)
     worth_ignores_counts(swapped, before, after, 0)
-    prove fits(swapped, after)
-    prove miss(swapped, after, target - bundle_cents) == miss(picks, before, target)
   } else {
     worth_without_bundles(picks, before, 0)
-    worth_ignores_counts(picks, before, after, 0)
-    prove fits(picks, after)
-    prove miss(picks, after, target - bundle_cents) <= miss(picks, before, target)
   }
 }
 

@@ -14,9 +14,6 @@ proof fn worth_is_cents_in(picks: [Int], tally: Tally, stacks: [Stack]) {
   }
 
   claim picking.worth(picks, stacks, 0) == cents_in(tally)
-  prove picking.worth(picks, stacks, 0) == cents_in(tally) by {
-    unfold picking.worth(picks, stacks, 0) 20
-  }
 }
 
 // Whether `opened` is `counted` with one roll opened of every coin that has any.
@@ -43,6 +40,4 @@ proof fn one_open_roll_is_enough(part: Tally, counted: Tally, opened: Tally) {
 
 proof fn split_keeps_value(split: Split) {
   claim cents_in(split.kept) + cents_in(split.removed) == cents_in(split.counted)
-  prove cents_in(split.kept) + cents_in(split.removed) == cents_in(split.available)
-  prove cents_in(split.available) == cents_in(split.counted)
 }

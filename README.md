@@ -26,7 +26,7 @@ To try it, type `150` Tab, Enter Enter `7` Enter Enter `3` Tab, Tab, `5` Enter `
 - No other choice of notes and coins from the drawer is nearer to the target, even with rolls opened. So the starting change is exact whenever it can be.
 - The difference is the counted cash plus the payouts, less the opening cash and the cash sales. Mending any one suggested mistake brings it to exactly zero.
 - The form holds no result during the steps that take entries, and has none until the sales step has been left. A result is always for the current entries and target, and knows whether the entries differ from those that were first revealed.
-- The program writes only through a call that refuses an existing file. A closeout ends in success only if that call succeeded.
+- The program writes files only through a call that refuses an existing file. A closeout ends in success only if that call succeeded.
 
 ## What's only tested
 - That mistakes are found at all, their order, and the sentences that describe them.

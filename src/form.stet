@@ -71,7 +71,11 @@ pub type Form {
     }
   }
 
-pub fn Form.new() -> Form { Form {} }
+pub fn Form.new() -> Form {
+  claim result.step is :start and result.first_day is none
+
+  Form {}
+}
 
 // Tomorrow starts as today did, unless the cashier says otherwise.
 pub fn Form.target(self) -> Amount { @chosen_target else @day.opening }

@@ -1,8 +1,6 @@
 // Terms and lemmas that carry the proof about picking over to a drawer with rolls in it.
 part of split
 
-import arrays
-
 spec fn is_within(part: Tally, whole: Tally) -> Bool {
   every piece: Piece { part.get(piece) <= whole.get(piece) }
 }
@@ -22,19 +20,43 @@ spec fn has_one_of_each_open(opened: Tally, counted: Tally) -> Bool {
     and every coin: Coin { opened.get(coin.roll) == max(counted.get(coin.roll) - 1, 0) }
 }
 
-// The same coins as `part` has, with as many of them in rolls as `drawer` can supply.
-spec fn rolled_count(part: Tally, drawer: Tally, piece: Piece) -> Int {
-  coin = Coin.all.first_where(each => each.loose == piece or each.roll == piece)
-    else return part.get(piece)
-  rolls = min(coins_in(part, coin) / coin.per_roll, drawer.get(coin.roll))
-  if piece == coin.roll { rolls } else { coins_in(part, coin) - rolls * coin.per_roll }
+// These two hold the same coins as `part`, with as many of them in rolls as `drawer` can supply.
+spec fn in_rolls(part: Tally, drawer: Tally, coin: Coin) -> Int {
+  min(coins_in(part, coin) / coin.per_roll, drawer.get(coin.roll))
+}
+
+spec fn left_loose(part: Tally, drawer: Tally, coin: Coin) -> Int {
+  coins_in(part, coin) - in_rolls(part, drawer, coin) * coin.per_roll
 }
 
 proof fn one_open_roll_is_enough(part: Tally, counted: Tally, opened: Tally) {
   require has_one_of_each_open(opened, counted) and can_take(part, counted)
   claim any same: Tally { is_within(same, opened) and cents_in(same) == cents_in(part) }
 
-  same = Tally { counts: arrays.map(Piece.all, piece => rolled_count(part, opened, piece)) }
+  same = Tally {
+    counts: [
+      part.get(:hundred),
+      part.get(:fifty),
+      part.get(:twenty),
+      part.get(:ten),
+      part.get(:five),
+      part.get(:two),
+      part.get(:one),
+      left_loose(part, opened, :dollar),
+      left_loose(part, opened, :half),
+      left_loose(part, opened, :quarter),
+      left_loose(part, opened, :dime),
+      left_loose(part, opened, :nickel),
+      left_loose(part, opened, :penny),
+      in_rolls(part, opened, :dollar),
+      in_rolls(part, opened, :half),
+      in_rolls(part, opened, :quarter),
+      in_rolls(part, opened, :dime),
+      in_rolls(part, opened, :nickel),
+      in_rolls(part, opened, :penny),
+    ],
+  }
+
   prove is_within(same, opened) and cents_in(same) == cents_in(part)
 }
 

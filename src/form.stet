@@ -1,6 +1,6 @@
 // What the cashier has entered, and what each action does to it. Nothing here knows of the screen.
 import ./cash { Piece, piece_count }
-import ./closeout { Closeout }
+import ./closeout { Closeout, is_first_difference }
 import ./day { Day, Payout, Sale, Tender }
 import ./money { Amount, dollars, read_amount }
 import ./pasting
@@ -59,7 +59,8 @@ pub type Form {
   claim if @closeout is some(shown) {
     shown.day == @day
       and shown.split.target == (@chosen_target else @day.opening)
-      and @first_day is not none
+      and @first_day is some(first_day)
+      and is_first_difference(shown.first_difference, first_day, @day)
   }
 
   // The first entries are fixed for good, and only by leaving the last step that takes any.
@@ -223,6 +224,8 @@ pub fn Form.accept(edit self) {
 
 // The closeout that the cashier has asked for a slip of.
 pub fn Form.accepted(self) -> Closeout? {
+  claim if result is some(closeout) { @is_accepted and @closeout == closeout }
+
   if @is_accepted { @closeout } else { none }
 }
 

@@ -56,6 +56,13 @@ pub spec fn can_take(part: Tally, drawer: Tally) -> Bool {
 
 pub spec fn cents_off(tally: Tally, target: Usd) -> Int { (cents_in(tally) - target.units).abs() }
 
+// Nothing that the drawer allows is nearer to the target. So if that can be hit, it is.
+pub spec fn is_nearest(kept: Tally, drawer: Tally, target: Usd) -> Bool {
+  every other: Tally {
+    if can_take(other, drawer) { cents_off(kept, target) <= cents_off(other, target) }
+  }
+}
+
 pub fn Split.choose(counted: Tally, target: Usd) -> Split {
   require target >= 0
   claim result.counted == counted and result.target == target
@@ -63,10 +70,7 @@ pub fn Split.choose(counted: Tally, target: Usd) -> Split {
   // No money appears or goes missing.
   claim cents_in(result.kept) + cents_in(result.removed) == cents_in(counted)
 
-  // Nothing that the drawer allows is nearer to the target. So if that can be hit, it is.
-  claim every other: Tally {
-    if can_take(other, counted) { cents_off(result.kept, target) <= cents_off(other, target) }
-  }
+  claim is_nearest(result.kept, counted, target)
 
   // One open roll of each coin is as good as all of them open.
   var opened = counted

@@ -1,10 +1,9 @@
 // Looks for one simple mistake that would account for the whole difference.
+part proofs/mistakes
+
 import ./cash { Piece }
 import ./day { Day, Payout, Sale, cents_over }
 import ./money { Amount, Usd }
-
-// To be out by more pieces than this isn't a simple slip.
-const most_miscounted = 3
 
 // Sales and payouts are named by their positions in the day's lists.
 pub type Mistake =
@@ -25,6 +24,13 @@ pub fn explanations(day: Day) -> List<Mistake> {
   }
 
   claim if cents_over(day) == 0 { result.is_empty() }
+
+  // No simple mistake that would balance the drawer is left out.
+  claim every mistake: Mistake {
+    if is_simple(mistake, day) and cents_over(day) != 0 and cents_over(mended(day, mistake)) == 0 {
+      result.has(mistake)
+    }
+  }
 
   difference = day.difference()
   if difference == 0 { return [] }
@@ -54,6 +60,44 @@ pub fn mended(day: Day, mistake: Mistake) -> Day {
   }
 
   fixed
+}
+
+// The mistakes that NOTES.md promises to look for. This has to stay apart from `candidates` and
+// `is_possible`, or a slip in those could narrow the promise too.
+pub spec fn is_simple(mistake: Mistake, day: Day) -> Bool {
+  match mistake {
+    :miscount(piece, missed) => {
+      count = day.counted.get(piece)
+      1 <= missed.abs() <= (if count > 0 { 3 } else { 1 }) and 0 <= count + missed <= Size.largest()
+    }
+    :mixed_up(counted_as, really) => counted_as.kind == really.kind
+      and day.counted.get(counted_as) > 0
+      and 0 < day.counted.get(really) < Size.largest()
+    :wrong_tender(at) => at < day.sales.size
+    :repeated_sale(at) => 0 < at < day.sales.size and day.sales[at] == day.sales[at - 1]
+    :mistyped_sale(at, really) =>
+      at < day.sales.size and is_digit_swap(really, day.sales[at].amount)
+    :unpaid_payout(at) => at < day.payouts.size
+    :mistyped_payout(at, really) =>
+      at < day.payouts.size and is_digit_swap(really, day.payouts[at].amount)
+  }
+}
+
+pub spec fn is_digit_swap(really: Amount, typed: Amount) -> Bool {
+  any power in 0..=10 { is_swap_at(really, typed, Int(10).pow(power)) }
+}
+
+// Whether only the digits at `place` and to its left have changed places. An amount is written with
+// at least three digits, as in 0.05.
+spec fn is_swap_at(really: Amount, typed: Amount, place: Int) -> Bool {
+  (a, b) = (really.units.abs(), typed.units.abs())
+  0 < 10 * place <= max(b, 100)
+    and really != typed
+    and really.units.sign() == typed.units.sign()
+    and a / (100 * place) == b / (100 * place)
+    and a / (10 * place) % 10 == b / place % 10
+    and a / place % 10 == b / (10 * place) % 10
+    and a % place == b % place
 }
 
 // A mistake can only be about something that was entered.
@@ -94,48 +138,162 @@ fn effect_of_mending(mistake: Mistake, day: Day) -> Usd {
 // An entry that matches the difference is better evidence than a piece that does, and a piece that
 // the drawer has none of comes last.
 fn candidates(day: Day) -> List<Mistake> {
+  claim every mistake: Mistake {
+    if is_simple(mistake, day) { result.has(mistake) }
+  } by {
+    cases mistake
+  }
+
   // Rolls are last in the table, and the easiest to overlook.
   present = Piece.all.reversed().filter(piece => day.counted.get(piece) > 0)
   absent = Piece.all.filter(piece => day.counted.get(piece) == 0)
+  prove every piece: Piece {
+    if day.counted.get(piece) > 0 { present.has(piece) } else { absent.has(piece) }
+  }
+
+  groups = [
+    wrong_entries(day),
+    miscounts(present, 1),
+    mix_ups(present),
+    miscounts(present, 2),
+    miscounts(present, 3),
+    mistyped_sales(day.sales),
+    mistyped_payouts(day.payouts),
+    miscounts(absent, 1),
+  ]
+  prove every mistake: Mistake {
+    if is_simple(mistake, day) { groups.any(group => group.has(mistake)) }
+  } by {
+    cases mistake
+  }
+
+  joined(groups)
+}
+
+fn joined(groups: [List<Mistake>]) -> List<Mistake> {
+  claim every group in groups {
+    every mistake in group { result.has(mistake) }
+  }
 
   var mistakes = List<Mistake>()
-  for at in 0..day.sales.size { mistakes.push(:wrong_tender(at)) }
-  for at in 0..day.sales.size { mistakes.push(:repeated_sale(at)) }
-  for at in 0..day.payouts.size { mistakes.push(:unpaid_payout(at)) }
-  mistakes += miscounts(present, 1)
-  for counted_as in present {
-    for really in present {
-      if really.kind == counted_as.kind { mistakes.push(:mixed_up(counted_as, really)) }
+  for group in groups { mistakes.extend(group) }
+  mistakes
+}
+
+fn wrong_entries(day: Day) -> List<Mistake> {
+  claim every mistake: Mistake {
+    if mistake is :wrong_tender(_) | :repeated_sale(_) | :unpaid_payout(_)
+        and is_possible(mistake, day) {
+      result.has(mistake)
     }
   }
 
-  for count in 2..=most_miscounted { mistakes += miscounts(present, count) }
-  for at, sale in day.sales {
-    for really in with_digits_swapped(sale.amount) { mistakes.push(:mistyped_sale(at, really)) }
+  tenders = List.filled_by(day.sales.size, at => Mistake.wrong_tender(at))
+  repeats = List.filled_by(day.sales.size, at => Mistake.repeated_sale(at))
+  unpaid = List.filled_by(day.payouts.size, at => Mistake.unpaid_payout(at))
+  prove every at in 0..day.sales.size {
+    tenders[at] == :wrong_tender(at) and repeats[at] == :repeated_sale(at)
   }
 
-  for at, payout in day.payouts {
-    for really in with_digits_swapped(payout.amount) { mistakes.push(:mistyped_payout(at, really)) }
+  prove every mistake: Mistake {
+    match mistake {
+      :wrong_tender(at) => if at < tenders.size { tenders[at] == mistake and tenders.has(mistake) }
+      :repeated_sale(at) => if at < repeats.size { repeats[at] == mistake and repeats.has(mistake) }
+      :unpaid_payout(at) => if at < unpaid.size { unpaid[at] == mistake and unpaid.has(mistake) }
+      else => true
+    }
   }
 
-  mistakes + miscounts(absent, 1)
+  tenders + repeats + unpaid
 }
 
 fn miscounts(pieces: [Piece], count: Size) -> List<Mistake> {
+  claim every mistake: Mistake {
+    if mistake is :miscount(piece, missed) and pieces.has(piece) and missed.abs() == count {
+      result.has(mistake)
+    }
+  }
+
   pieces.flat_map(piece => [Mistake.miscount(piece, count), Mistake.miscount(piece, -count)])
 }
 
-// The amounts that differ from this one by a swap of two neighboring digits, as it's written.
-fn with_digits_swapped(amount: Amount) -> List<Amount> {
-  digits = amount.units.abs().zero_pad(3).into_bytes()
-  var amounts = List<Amount>()
-  for at in 1..digits.size {
-    if digits[at - 1] == digits[at] { continue }
-    var swapped = copy digits
-    swapped.swap(at - 1, at)
-    cents = swapped.to_int() else panic("those are all digits")
-    amounts.push(Usd.units(cents * amount.units.sign()))
+fn mix_ups(pieces: [Piece]) -> List<Mistake> {
+  claim every mistake: Mistake {
+    if mistake is :mixed_up(counted_as, really)
+        and pieces.has(counted_as)
+        and pieces.has(really)
+        and really.kind == counted_as.kind {
+      result.has(mistake)
+    }
   }
 
-  amounts
+  pieces.flat_map(counted_as => {
+    alike = pieces.filter(really => really.kind == counted_as.kind)
+    alike.map(really => Mistake.mixed_up(counted_as, really))
+  })
+}
+
+fn mistyped_sales(sales: [Sale]) -> List<Mistake> {
+  claim every at, sale in sales {
+    every really: Amount {
+      if is_digit_swap(really, sale.amount) { result.has(:mistyped_sale(at, really)) }
+    }
+  }
+
+  var mistakes = List<Mistake>()
+  for at, sale in sales {
+    mistakes += with_digits_swapped(sale.amount).map(really => Mistake.mistyped_sale(at, really))
+  }
+
+  mistakes
+}
+
+fn mistyped_payouts(payouts: [Payout]) -> List<Mistake> {
+  claim every at, payout in payouts {
+    every really: Amount {
+      if is_digit_swap(really, payout.amount) { result.has(:mistyped_payout(at, really)) }
+    }
+  }
+
+  var mistakes = List<Mistake>()
+  for at, payout in payouts {
+    mistakes += with_digits_swapped(payout.amount)
+      .map(really => Mistake.mistyped_payout(at, really))
+  }
+
+  mistakes
+}
+
+// What a digit is worth in cents, for each place that can have another to its left.
+const places: [Int; 10] = [
+  1_000_000_000, 100_000_000, 10_000_000, 1_000_000, 100_000, 10_000, 1000, 100, 10, 1,
+]
+
+// The amounts that differ from this one by a swap of two neighboring digits, as it's written.
+fn with_digits_swapped(amount: Amount) -> List<Amount> {
+  claim every other: Amount {
+    if is_digit_swap(other, amount) { result.has(other) }
+  }
+
+  prove every power in 0..10 { places[9 - power] == Int(10).pow(power) } by { cases power }
+
+  places.filter_map(place => with_swap_at(amount, place))
+}
+
+fn with_swap_at(amount: Amount, place: Int) -> Amount? {
+  proved require places.has(place)
+  claim every other: Amount {
+    if is_swap_at(other, amount, place) { result == other }
+  }
+
+  cents = amount.units.abs()
+  (left, right) = (cents / (10 * place) % 10, cents / place % 10)
+  prove every other: Amount {
+    if is_swap_at(other, amount, place) { other.units.abs() == cents + 9 * place * (right - left) }
+  } by {
+    swap_moves_by_nines(other, amount, place)
+  }
+
+  if left == right or 10 * place > max(cents, 100) { return none }
+  Amount(Usd.units((cents + 9 * place * (right - left)) * amount.units.sign()))
 }

@@ -96,3 +96,30 @@ test "a sale with the wrong tender is always found" (
   expect found.has(:wrong_tender(others.size))
   expect found.all(mistake => mended(day, mistake).difference() == 0)
 }
+
+// Swaps the digits in the amount's text, as a finger would.
+fn plain_swaps(amount: Amount) -> List<Amount> {
+  digits = amount.units.abs().zero_pad(3).into_bytes()
+  var amounts = List<Amount>()
+  for at in 1..digits.size {
+    if digits[at - 1] == digits[at] { continue }
+    var swapped = copy digits
+    swapped.swap(at - 1, at)
+    cents = swapped.to_int() else panic("those are all digits")
+    amounts.push(Usd.units(cents * amount.units.sign()))
+  }
+
+  amounts
+}
+
+test "swapping digits by arithmetic is the same as swapping them in the text" (amount: Amount) {
+  expect with_digits_swapped(amount) == plain_swaps(amount)
+}
+
+test "that holds for every amount up to $20, and where an amount gains a digit" {
+  edges = places.flat_map(place => [10 * place - 1, 10 * place, 10 * place + 1])
+  for cents in List.filled_by(4001, at => at - 2000) + edges {
+    amount = Usd.units(cents)
+    expect with_digits_swapped(amount) == plain_swaps(amount)
+  }
+}

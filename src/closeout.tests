@@ -1,0 +1,81 @@
+import ./cash { Tally }
+import ./cashier { Blunder, Correction, Sketch, corrected, excess_cents, read_advice }
+import ./day { Sale }
+
+// Doing what any sentence says, to any entry that it numbers, has to balance the drawer.
+fn check_causes(day: Day) -> List<Correction> {
+  var corrections = List<Correction>(), unlisted = 0
+  for sentence in Closeout.new(day, day, 0).causes {
+    advice = read_advice(sentence, day)
+    corrections += advice.corrections
+    unlisted += advice.unlisted
+  }
+
+  for correction in corrections { expect excess_cents(corrected(day, correction)) == 0 }
+
+  // No mistake is lost on its way into words, and none is given twice.
+  expect corrections.size + unlisted == mistakes.explanations(day).size
+  expect Set.of(corrections).size == corrections.size
+  expect corrections.map(correction => rank(correction, day)).is_sorted()
+  corrections
+}
+
+// The order that NOTES.md gives.
+fn rank(correction: Correction, day: Day) -> Int {
+  match correction {
+    :switch_tender(_) => 1
+    :remove_sale(_) => 2
+    :remove_payout(_) => 3
+    :recount(piece, more) if day.counted.get(piece) == 0 and more == 1 => 8
+    :recount(_, 1 | -1) => 4
+    :move_one(_, _) => 5
+    :recount(_, _) => 6
+    :retype_sale(_, _) | :retype_payout(_, _) => 7
+  }
+}
+
+test "every sentence balances the drawer, and one of them names the mistake that was made" (
+  sketch: Sketch,
+) {
+  for blunder in Blunder.all {
+    (day, wanted) = sketch.with_blunder(blunder)
+    corrections = check_causes(day)
+    if excess_cents(day) == 0 {
+      expect corrections == []
+    } else {
+      expect corrections.has(wanted) or follows_five_alike(wanted, day)
+    }
+  }
+}
+
+// Only the first five of the sales that are alike are listed by number.
+fn follows_five_alike(correction: Correction, day: Day) -> Bool {
+  :switch_tender(number) | :remove_sale(number) | :retype_sale(number, _) =
+    correction else return false
+  day.sales[..number - 1].count(sale => sale == day.sales[number - 1]) >= 5
+}
+
+test "a sentence balances the drawer even if the real cause is something else" (
+  sketch: Sketch,
+  blunder: Blunder,
+  stolen: u16,
+) {
+  (day, _) = sketch.with_blunder(blunder)
+  _ = check_causes(Day { ..day, opening: day.opening + Usd.units(stolen) })
+}
+
+test "a mistyped refund is given without its sign, like the refund itself" {
+  day = Day { opening: 12.45, sales: [Sale { amount: -12.54, tender: :cash }] }
+  expect Closeout.new(day, day, 0).causes
+    == ["A refund of $12.54 may really have been $12.45 (no. 1)."]
+  expect check_causes(day) == [:retype_sale(1, -1245)]
+}
+
+test "of many sales that are alike, five are numbered and the rest are counted" {
+  day = Day {
+    counted: Tally.of([(:one, 36)]),
+    sales: List.filled(9, Sale { amount: 4.50, tender: :cash }),
+  }
+
+  expect check_causes(day).size == 10
+}

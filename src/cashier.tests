@@ -1,6 +1,6 @@
 // Helpers that play the cashier: they make up a day with a mistake in it, and read what the program
 // says. They do their own arithmetic and have their own names, so they can't share its slips.
-import ./cash { Piece }
+import ./cash { Piece, Tally }
 import ./day { Day, Payout, Sale, Tender }
 import ./money { Usd }
 
@@ -148,6 +148,48 @@ fn read_statement(text: Str, number: Int, day: Day) -> Correction {
 
   [really] = blanks("really have been _", rest) else panic("it's unknown: {text}")
   :retype_sale(number, sign * read_cents(really))
+}
+
+// Does what the lines about the deposit say, to a drawer that holds `counted`. That has to use up
+// every piece, and come to the amounts that they give. Returns the cents that stay in the drawer.
+pub fn follow_deposit(lines: [Text], counted: Tally, target: Usd) -> Int {
+  [deposit, change] = blanks("Deposit _, and keep _ as starting change.", lines[0])
+    else panic("it begins with {lines[0]}")
+  var drawer = Day { counted }, kept = 0, removed = 0, miss = 0
+  for line in lines[1..lines.size - 1] {
+    if blanks("The drawer can't make _, so that's _ _ the target.", line)
+        is some([wanted, by, side]) {
+      expect read_cents(wanted) == target.units and read_cents(by) > 0
+      miss = if side == "under" { -read_cents(by) } else { read_cents(by) }
+    } else if blanks("First open one roll of _. Its _ coins count as loose below.", line)
+        is some([name, size]) {
+      drawer = corrected(drawer, :recount(piece_named("rolls of {name}"), -1))
+      drawer = corrected(drawer, :recount(piece_named(name), read_number(size)))
+    } else if cells(line) != ["Count", "Keep", "Remove", "Deposit"] {
+      [name, count, keep, remove, value] = cells(line) else panic("it's unknown: {line}")
+      piece = piece_named(name)
+      expect read_number(count) == drawer.counted.get(piece) and read_number(count) > 0
+      expect read_number(keep) + read_number(remove) == read_number(count)
+      expect read_cents(value) == read_number(remove) * cents_of(piece)
+      kept += read_number(keep) * cents_of(piece)
+      removed += read_cents(value)
+      drawer.counted.set(piece, 0)
+    }
+  }
+
+  expect drawer.counted == Tally {} and kept + removed == counted_cents(Day { counted })
+  expect read_cents(change) == kept
+    and read_cents(deposit) == removed
+    and kept == target.units + miss
+  totals = cells(lines[lines.size - 1])
+  expect totals[0] == "Total"
+    and totals[1..].map(cell => read_cents(cell)) == [kept + removed, kept, removed]
+  kept
+}
+
+// Columns are at least two spaces apart.
+pub fn cells(line: Str) -> List<Text> {
+  line.split_text("  ").map(cell => Text(cell.trim())).filter(cell => not cell.is_empty())
 }
 
 // Drawn days

@@ -1,7 +1,7 @@
 // The deposit slip. The screen shows its part about the starting change in the same words.
 import printf
 import unicode
-import ./cash { Coin, Piece }
+import ./cash { Coin, Piece, Tally, cents_in }
 import ./closeout { Closeout }
 import ./money { dollars }
 import ./split { Split }
@@ -41,10 +41,26 @@ pub fn instructions(split: Split) -> List<Text> {
 }
 
 // A line of headings, a line for each piece that the drawer has, and a line of totals.
-pub fn split_table(split: Split) -> List<Text> {
+pub fn split_table(split: Split) -> List<Text> { aligned(split_cells(split)) }
+
+fn split_cells(split: Split) -> List<List<Text>> {
+  claim result.size == listed_pieces(split).size + 2
+  claim every at, piece in listed_pieces(split) {
+    result[at + 1] is [name, count, keep, remove, deposit]
+      and name == piece.plural()
+      and count == (split.kept.get(piece) + split.removed.get(piece)).with_commas()
+      and keep == split.kept.get(piece).with_commas()
+      and remove == split.removed.get(piece).with_commas()
+      and deposit == dollars(split.removed.value_of(piece))
+  }
+
+  claim result[result.size - 1] is [_, count, keep, _, deposit]
+    and count == dollars(split.counted.total())
+    and keep == dollars(split.kept.total())
+    and deposit == dollars(split.removed.total())
+
   var rows: List<List<Text>> = [["", "Count", "Keep", "Remove", "Deposit"]]
-  for piece in Piece.all {
-    if split.available.get(piece) == 0 { continue }
+  for piece in listed_pieces(split) {
     rows.push([
       piece.plural(),
       split.available.get(piece).with_commas(),
@@ -61,7 +77,23 @@ pub fn split_table(split: Split) -> List<Text> {
     "",
     dollars(split.removed.total()),
   ])
-  aligned(rows)
+  rows
+}
+
+fn listed_pieces(split: Split) -> List<Piece> {
+  claim every piece: Piece { result.has(piece) == (split.available.get(piece) > 0) }
+
+  // The rows add up to the totals below them.
+  claim cents_listed(result, split.available) == cents_in(split.counted)
+  claim cents_listed(result, split.kept) == cents_in(split.kept)
+  claim cents_listed(result, split.removed) == cents_in(split.removed)
+
+  prove cents_in(split.available) == cents_in(split.counted)
+  Piece.all.filter(piece => split.available.get(piece) > 0)
+}
+
+spec fn cents_listed(pieces: [Piece], tally: Tally) -> Int {
+  pieces.sum(piece => tally.get(piece) * piece.value.units)
 }
 
 fn outcome(closeout: Closeout) -> List<Text> {

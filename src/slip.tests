@@ -1,5 +1,6 @@
-import ./cash { Tally }
+import ./cashier { follow_deposit }
 import ./day { Day, Payout, Sale }
+import ./money { Usd }
 
 test "the slip has the deposit, the totals, the causes and the payouts" {
   day = Day {
@@ -66,4 +67,43 @@ test "it says by how much the target is missed" {
 test "a payout's reason can't control the terminal that the slip is printed on" {
   day = Day { payouts: [Payout { amount: 1, reason: "a\x1b[2Jb" }] }
   expect not text(Closeout.new(day, day, 0), "").contains("\x1b")
+}
+
+// The slip's second and third sections.
+fn deposit_lines(counted: Tally, target: Usd) -> List<Text> {
+  day = Day { counted }
+  slip = text(Closeout.new(day, day, target), "today")
+  slip.split_text("\n\n").list()[1..3].flat_map(section => section.lines().map(line => Text(line)))
+}
+
+// With so few of each piece, rolls often have to be opened, and the target is often missed.
+table Heap | count: Size {
+  empty    | 0
+  bare     | 0
+  one      | 1
+  three    | 3
+  huge     | 999_999
+}
+
+test "doing what the slip says uses up the drawer, and comes to its totals" (
+  heaps: [Heap; 19],
+  cents: u16,
+) {
+  counted = Tally.of(List.filled_by(19, at => (Piece.all[at], heaps[at].count)))
+  target = Usd.units(cents)
+  expect follow_deposit(deposit_lines(counted, target), counted, target)
+    == Split.choose(counted, target).kept.total().units
+}
+
+test "every piece has its row, and every roll can be opened" {
+  for piece in Piece.all {
+    counted = Tally.of([(piece, 3)])
+    expect follow_deposit(deposit_lines(counted, piece.value), counted, piece.value)
+      == piece.value.units
+  }
+
+  for coin in Coin.all {
+    (counted, target) = (Tally.of([(coin.roll, each(1, 2))]), coin.loose.value)
+    expect follow_deposit(deposit_lines(counted, target), counted, target) == target.units
+  }
 }

@@ -68,6 +68,34 @@ pub fn expected_cents(day: Day) -> Int {
 
 pub fn excess_cents(day: Day) -> Int { counted_cents(day) - expected_cents(day) }
 
+// Reads "balanced", "$1.00 short" or "$1.00 over" as cents.
+pub fn read_standing(text: Str) -> Int {
+  if text == "balanced" { return 0 }
+  [amount, side] = text.words().list() else panic("it's unknown: {text}")
+  expect read_cents(amount) > 0 and side is "short" | "over"
+  if side == "short" { -read_cents(amount) } else { read_cents(amount) }
+}
+
+// The blanks of each line that has this pattern.
+pub fn lines_like(pattern: Str, text: Str) -> List<Text> {
+  text.lines().flat_map(line => blanks(pattern, line.trim()) else [])
+}
+
+// Checks what the slip or the result page says of the expected cash and the difference.
+pub fn check_outcome(text: Str, day: Day, first_day: Day) {
+  for (title, cents) in [
+    ("Opening cash", day.opening.units),
+    ("Expected cash", expected_cents(day)),
+    ("Counted", counted_cents(day)),
+  ] {
+    expect lines_like("{title}  _", text).map(amount => read_cents(amount.trim())) == [cents]
+  }
+
+  expect lines_like("The drawer is _.", text).map(read_standing) == [excess_cents(day)]
+  firsts = lines_like("Entries changed after the expected cash was shown. At first: _.", text)
+  expect firsts.map(read_standing) == if day == first_day { [] } else { [excess_cents(first_day)] }
+}
+
 // Entries are numbered from 1, as they are on the screen.
 pub type Correction =
   | recount(piece: Piece, more: Int)

@@ -62,6 +62,8 @@ pub fn Closeout.totals(self) -> List<(Text, Usd)> {
 pub fn Closeout.verdict(self) -> Text { "The drawer is {standing(@day.difference())}." }
 
 pub fn Closeout.change_warning(self) -> Text? {
+  claim (result is none) == (@first_difference is none)
+
   first = try @first_difference
   "Entries changed after the expected cash was shown. At first: {standing(first)}."
 }

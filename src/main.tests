@@ -42,6 +42,21 @@ test "w saves the slip and prints it" with scenarios {
   })
 }
 
+test "the saved slip has the corrected entries, and the difference that was first shown"
+    with scenarios {
+  with_machine(() => {
+    app = ready_to_write("", 3)
+    press(app, "\x1b[Z".repeat(4) + "1\t\t\t\tw", "Saved as")
+    expect app.wait_for_exit(1s) == 0
+    expect holds(slip_name(), "Deposit $0.00, and keep $100.00")
+    expect holds(slip_name(), "The drawer is balanced.")
+    expect holds(
+      slip_name(),
+      "Entries changed after the expected cash was shown. At first: $200.00 over.",
+    )
+  })
+}
+
 test "registers that close at the same time each get a slip, and leave earlier ones alone"
     with scenarios {
   with_machine(() => {

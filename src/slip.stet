@@ -7,7 +7,18 @@ import ./money { dollars }
 import ./split { Split }
 
 pub fn text(closeout: Closeout, closed_at: Str) -> Text {
-  sections = [
+  filled = sections(closeout, closed_at).filter(lines => not lines.is_empty())
+  filled.map(lines => lines.join("\n")).join("\n\n") + "\n"
+}
+
+fn sections(closeout: Closeout, closed_at: Str) -> List<List<Text>> {
+  claim result.has(instructions(closeout.split)) and result.has(split_table(closeout.split))
+
+  // Whoever checks the slip learns of the difference, and of any change to the entries.
+  claim result.any(lines => lines.has(closeout.verdict()))
+  claim if closeout.change_warning() is some(warning) { result.any(lines => lines.has(warning)) }
+
+  [
     ["CASH DRAWER CLOSEOUT", closed_at],
     instructions(closeout.split),
     split_table(closeout.split),
@@ -16,7 +27,6 @@ pub fn text(closeout: Closeout, closed_at: Str) -> Text {
     payouts(closeout),
     ["Counted by ____________________   Checked by ____________________"],
   ]
-  sections.filter(lines => not lines.is_empty()).map(lines => lines.join("\n")).join("\n\n") + "\n"
 }
 
 pub fn instructions(split: Split) -> List<Text> {

@@ -1,4 +1,4 @@
-import ./cashier { follow_deposit }
+import ./cashier { Blunder, Sketch, check_outcome, corrected, follow_deposit, lines_like }
 import ./day { Day, Payout, Sale }
 import ./money { Usd }
 
@@ -106,4 +106,26 @@ test "every piece has its row, and every roll can be opened" {
     (counted, target) = (Tally.of([(coin.roll, each(1, 2))]), coin.loose.value)
     expect follow_deposit(deposit_lines(counted, target), counted, target) == target.units
   }
+}
+
+test "the slip gives the difference and every cause, and the first difference if entries changed" (
+  sketch: Sketch,
+  blunder: Blunder,
+) {
+  (mistaken, correction) = sketch.with_blunder(blunder)
+  mended = corrected(mistaken, correction)
+  for (first_day, day) in [(mistaken, mistaken), (mistaken, mended), (mended, mistaken)] {
+    closeout = Closeout.new(day, first_day, 0)
+    slip = text(closeout, "today")
+    check_outcome(slip, day, first_day)
+    expect lines_like("- _", slip) == closeout.causes
+  }
+}
+
+test "a change that leaves the difference as it was is reported too" {
+  first_day = Day { opening: 5 }
+  day = Day { ..first_day, sales: [Sale { amount: 9, tender: :card }] }
+  expect text(Closeout.new(day, first_day, 0), "today").contains(
+    "The drawer is $5.00 short.\nEntries changed after the expected cash was shown. At first: $5.00 short.\n"
+  )
 }

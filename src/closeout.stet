@@ -59,6 +59,8 @@ pub fn Closeout.totals(self) -> List<(Text, Usd)> {
   ]
 }
 
+pub fn Closeout.is_balanced(self) -> Bool { @day.difference() == 0 }
+
 pub fn Closeout.verdict(self) -> Text { "The drawer is {standing(@day.difference())}." }
 
 pub fn Closeout.change_warning(self) -> Text? {
@@ -70,7 +72,7 @@ pub fn Closeout.change_warning(self) -> Text? {
 
 // What to say above the causes. A drawer that balances has none.
 pub fn Closeout.causes_heading(self) -> Text? {
-  if @day.difference() == 0 { return none }
+  if @is_balanced() { return none }
   if @causes.is_empty() { return "No single simple mistake matches that amount." }
   "Any one of these would explain it to the cent:"
 }

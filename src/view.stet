@@ -18,6 +18,12 @@ const amount_width = 16
 
 // This runs again after every key, so the form may change only inside a handler.
 pub fn show(edit form: Form) {
+  // The expected cash is worked out only for a step after the reveal, and that takes a y.
+  claim never uses Closeout.new except [Form.open]
+  claim before Form.confirm_reveal(_) {
+    last ui.is_pressed(key, _, _) returned true and key == :char('y')
+  }
+
   ui.column(padding: (1, 0), () => {
     step_bar(form.step)
     ui.separator()
@@ -220,7 +226,7 @@ fn result_page(closeout: Closeout) {
     }
   )
   ui.column(() => {
-    ui.label(closeout.verdict(), style: if closeout.day.difference() == 0 { good } else { bad })
+    ui.label(closeout.verdict(), style: if closeout.is_balanced() { good } else { bad })
     if closeout.change_warning() is some(text) { ui.text(text, style: muted) }
   })
 

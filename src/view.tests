@@ -1,6 +1,8 @@
 // These tests type into the view, which a Session runs with no terminal.
 import ./cash { Tally }
-import ./day { Payout, Sale }
+import ./cashier { excess_cents }
+import ./day { Day, Payout, Sale }
+import ./money { Usd }
 
 const up = "\x1b[A"
 const down = "\x1b[B"
@@ -8,7 +10,12 @@ const back = "\x1b[Z"
 const escape = "\x1b"
 const backspace = "\x7f"
 
-type Register { form: Form, session: ui.Session, screen: Text = "" }
+type Register {
+  form: Form,
+  session: ui.Session,
+  screen: Text = "",
+  styled: List<List<tui.Run>> = [],
+}
 
 fn Register.new() -> Register {
   Register { form: Form.new(), session: ui.Session.new((80, 24)) }
@@ -18,6 +25,7 @@ fn Register.press(edit self, keys: Str) {
   @session.send_keys(keys, uses_alt: false)
   frame = @session.render((edit provider) => with ui.View = edit provider { show(edit @form) })
   @screen = frame.text()
+  @styled = frame.runs()
 }
 
 fn after(keys: Str) -> Register {
@@ -217,4 +225,107 @@ test "a deposit that doesn't fit on the screen says so, and scrolls" {
   expect register.screen.contains("show the rest") and not register.screen.contains("Total")
   register.press(down.repeat(5))
   expect register.screen.contains("Total")
+}
+
+// Enters the whole day, and stops on the sales step.
+fn keys_for(day: Day) -> Text {
+  var keys = "{day.opening}\t"
+  for piece in Piece.all { keys.add("{day.counted.get(piece)}\r") }
+  for payout in day.payouts { keys.add("{payout.amount}\r{payout.reason}\r") }
+  keys.add("\t")
+  for sale in day.sales {
+    keys.add("{sale.amount}{if sale.tender is :cash { "\r" } else { "c" }}")
+  }
+
+  keys
+}
+
+// These tests look for a leak without knowing its wording. They press the same keys on registers
+// that differ in one entry, so that one balances, one is short and one is over. Apart from that
+// entry itself, their screens have to be the same, down to the colors.
+type Secret = opening | payout | sale
+
+type World { register: Register, secret: Text }
+
+fn World.new(secret: Secret, more: Usd) -> World {
+  var day = Day {
+    opening: 5432.10,
+    counted: Tally.of([(:hundred, 65), (:ten, 3), (:dime, 3), (:penny, 1)]),
+    payouts: [Payout { amount: 3345.61, reason: "rent" }, Payout { amount: 20, reason: "ice" }],
+    sales: [cash(2), cash(4456.82), card(8), cash(5)],
+  }
+
+  expect excess_cents(day) == 0
+  edit amount = match secret {
+    :opening => day.opening
+    :payout => day.payouts[0].amount
+    :sale => day.sales[1].amount
+  }
+
+  amount += more
+  shown = dollars(amount)
+  World { register: after(keys_for(day)), secret: shown }
+}
+
+fn World.seen(self) -> List<List<tui.Run>> {
+  @register.styled.map(line => line.map(run => tui.Run {
+    ..run,
+    text: run.text.replace(@secret, "$?,???.??"),
+  }))
+}
+
+type Worlds { all: List<World> }
+
+// A simple mistake explains the $10, and none explains the other.
+fn Worlds.new(secret: Secret) -> Worlds {
+  Worlds { all: [World.new(secret, 0), World.new(secret, 10), World.new(secret, -1111.37)] }
+}
+
+fn Worlds.press(edit self, keys: Str) {
+  for edit world in @all { world.register.press(keys) }
+  for world in @all {
+    expect world.register.form.closeout is none and world.seen() == @all[0].seen()
+  }
+}
+
+// Every key that the screen listens for but a yes, so that a key that's added later is tried too.
+fn Worlds.events(self) -> List<tui.Event> {
+  events =
+    @all[0].register.session.active_events().filter(event => event is not :key(:char('y'), _))
+  events + [tui.Event.paste("3 cash"), tui.Event.paste("what?")]
+}
+
+fn Worlds.send(edit self, event: tui.Event) {
+  for edit world in @all { world.register.session.send_event(event) }
+  @press("")
+}
+
+test "no key on any page or dialog before the reveal shows what the entries add up to" {
+  var worlds = Worlds.new(each(Secret.all))
+  worlds.press(
+    each(
+      "",
+      up.repeat(3),
+      "\t",
+      "q",
+      back,
+      back + up + up,
+      back + "5\r",
+      back.repeat(2),
+      back.repeat(3),
+    )
+  )
+  for event in worlds.events() {
+    var tried = copy worlds
+    tried.send(event)
+  }
+}
+
+test "nor does any run of keys" (secret: Secret, steps_back: u8, choices: List<u8>) {
+  var worlds = Worlds.new(secret)
+  worlds.press(back.repeat(steps_back % 4))
+  for choice in choices.first_items(40) {
+    events = worlds.events()
+    worlds.send(events[choice % events.size])
+  }
 }

@@ -1,6 +1,8 @@
 // These tests type into the view, which a Session runs with no terminal.
 import ./cash { Tally }
-import ./cashier { excess_cents }
+import ./cashier {
+  Blunder, Correction, Sketch, check_outcome, corrected, excess_cents, follow_deposit, read_advice,
+}
 import ./day { Day, Payout, Sale }
 import ./money { Usd }
 
@@ -15,6 +17,7 @@ type Register {
   session: ui.Session,
   screen: Text = "",
   styled: List<List<tui.Run>> = [],
+  highlighted: Text = "",
 }
 
 fn Register.new() -> Register {
@@ -26,6 +29,7 @@ fn Register.press(edit self, keys: Str) {
   frame = @session.render((edit provider) => with ui.View = edit provider { show(edit @form) })
   @screen = frame.text()
   @styled = frame.runs()
+  @highlighted = ui.highlighted_text(frame)
 }
 
 fn after(keys: Str) -> Register {
@@ -328,4 +332,134 @@ test "nor does any run of keys" (secret: Secret, steps_back: u8, choices: List<u
     events = worlds.events()
     worlds.send(events[choice % events.size])
   }
+}
+
+// Goes back from the result, makes the correction, and returns to the result.
+fn Register.correct(edit self, correction: Correction) {
+  match correction {
+    :recount(piece, more) => @recount(piece, more)
+    :move_one(from, to) => {
+      @recount(from, -1)
+      @recount(to, 1)
+    }
+    :switch_tender(number) => @change_entry(1, number, " ")
+    :remove_sale(number) => @change_entry(1, number, "x")
+    :retype_sale(number, cents) => @change_entry(1, number, "{Usd.units(cents)}")
+    :remove_payout(number) => @change_entry(2, number, "x")
+    :retype_payout(number, cents) => @change_entry(2, number, "{Usd.units(cents)}")
+  }
+}
+
+fn Register.recount(edit self, piece: Piece, more: Int) {
+  @press(back.repeat(3) + down.repeat(Int(piece)) + "{@form.day.counted.get(piece) + more}\t\t\t")
+}
+
+// Finds the entry by the number that the screen gives it.
+fn Register.change_entry(edit self, steps_back: Size, number: Int, keys: Str) {
+  @press(back.repeat(steps_back))
+  while not @highlighted.lines().any(line => line.words().first() == "{number}") {
+    expect @form.row > 0
+    @press(up)
+  }
+
+  @press(keys + "\t".repeat(steps_back))
+}
+
+// Takes out the sides of panels, and scroll bars.
+fn without_bars(text: Str) -> Text { text.replace("│", " ").replace("┃", " ") }
+
+fn plain_words(text: Str) -> Text { without_bars(text).words().list().join(" ") }
+
+fn Register.result(self) -> read Closeout { @form.closeout else panic("it isn't revealed") }
+
+test "doing what a suggestion says, by the keys, balances the drawer" (
+  sketch: Sketch,
+  blunder: Blunder,
+  choice: u8,
+) {
+  (day, _) = sketch.with_blunder(blunder)
+  var register = after(keys_for(day) + "\ty")
+  expect register.form.day == day
+  check_outcome(register.screen, day, day)
+  if excess_cents(day) == 0 { return }
+
+  // Each cause can be scrolled to, and may be wrapped.
+  causes = copy register.result().causes
+  for cause in causes {
+    expect plain_words(register.screen).contains("- {cause}")
+    register.press(down)
+  }
+
+  corrections = causes.flat_map(cause => read_advice(cause, day).corrections)
+  correction = corrections[choice % corrections.size]
+  register.correct(correction)
+  expect register.form.day == corrected(day, correction)
+  expect register.screen.contains("The drawer is balanced.")
+  check_outcome(register.screen, register.form.day, day)
+}
+
+// What the deposit step shows between the rule and the keys, once it has been scrolled through.
+fn Register.deposit_lines(edit self) -> List<Text> {
+  var lines = List<Text>()
+  for _ in 0..=Piece.all.size {
+    for line in without_bars(@screen).lines()[2..22] {
+      if not line.is_blank() and not line.contains("show the rest") {
+        lines.push_unique(line.trim())
+      }
+    }
+
+    if @screen.contains("Total") { break }
+    @press(down)
+  }
+
+  // With the largest amounts, the sentence about a missed target is wrapped.
+  if lines[1].starts_with("The drawer can't") and not lines[1].ends_with(".") {
+    rest = lines.remove(2)
+    lines[1].add(" {rest}")
+  }
+
+  lines
+}
+
+type Few = Int where 0 <= it <= 2
+
+test "doing what the deposit step says uses up the drawer, and comes to its totals" (
+  counts: [Few; 19],
+  cents: u16,
+) {
+  day = Day {
+    opening: Usd.units(cents),
+    counted: Tally.of(List.filled_by(19, at => (Piece.all[at], Size(counts[at])))),
+  }
+
+  var register = after(keys_for(day) + "\ty\t")
+  expect follow_deposit(register.deposit_lines(), day.counted, day.opening)
+    == register.result().split.kept.total().units
+}
+
+test "the whole table can be read with rolls to open, and with the largest counts" {
+  day = each(
+    Day {
+      opening: 13.41,
+      counted: Tally { counts: [1, 1, 1, 0, 0, 0, 0, 0, 0, 0, 0, 0, 0, 2, 2, 2, 2, 2, 2] },
+    },
+    Day { opening: 999_999_999.99, counted: Tally { counts: [999_999; 19] } },
+  )
+  var register = after(keys_for(day) + "\ty\t")
+  expect day.opening > 100 or register.screen.contains("First open one roll")
+  _ = follow_deposit(register.deposit_lines(), day.counted, day.opening)
+}
+
+test "each count is shown, and valued, beside the name of its piece" {
+  screen = after(to_count + List.filled_by(19, at => "{at + 1}").join("\r") + up).screen
+  expect screen.lines()[5..12].map(plain_words) == [
+    "$100 1 $100.00 $1 coins 8 $8.00 $1 coins 14 $350.00",
+    "$50 2 $100.00 Halves 9 $4.50 Halves 15 $150.00",
+    "$20 3 $60.00 Quarters 10 $2.50 Quarters 16 $160.00",
+    "$10 4 $40.00 Dimes 11 $1.10 Dimes 17 $85.00",
+    "$5 5 $25.00 Nickels 12 $0.60 Nickels 18 $36.00",
+    "$2 6 $12.00 Pennies 13 $0.13 Pennies 19 $9.50",
+    "$1 7 $7.00",
+  ]
+  expect screen.contains("Counted $1,151.33")
 }

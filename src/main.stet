@@ -43,7 +43,8 @@ fn run_on_screen(edit form: Form) -> ui.Ending {
 
 // Later slips of the same day are numbered from 2.
 fn save_slip(folder: Path, date: Str, text: Str) -> Path {
-  claim if succeeds { io.save_new returned _ }
+  claim if succeeds { io.save_new(path: result) returned _ }
+  claim before io.save_new(_, data, _) { data == text.bytes }
 
   var number = 1
   loop {
@@ -60,7 +61,13 @@ fn save_slip(folder: Path, date: Str, text: Str) -> Path {
 
 // The slip is printed even if it can't be saved, so that the count isn't lost.
 fn deliver(closeout: Closeout, folder: Path) -> u8 {
-  claim if result == 0 { save_slip returned _ }
+  claim (result == 0) == (save_slip returned _)
+  claim if result != 0 { io.report called }
+
+  // What's saved and what's printed are both this closeout's slip.
+  claim before slip.text(worded, _) { worded == closeout }
+  claim before save_slip(_, _, saved) { last slip.text returned text and saved == text }
+  claim any slip.text(_, _) returned text { Console.print(text) called }
 
   // The slip names its time zone, so UTC misleads nobody.
   local = zone.local(system.time_zone()) catch _ { zone.Zone.new_utc() }
@@ -78,6 +85,9 @@ fn deliver(closeout: Closeout, folder: Path) -> u8 {
 
 fn main() -> u8 {
   claim if result == 0 { save_slip returned _ or cli.report called }
+  claim before deliver(closeout, _) {
+    last Form.accepted returned accepted and accepted == closeout
+  }
 
   options = cli.read<Options>("closeout") catch e { return cli.report(e) }
   folder: Path = options.folder?.path() else "."

@@ -1,7 +1,7 @@
 // These tests run the real main on a simulated machine, with a terminal of its own.
 import extra/tui
 import server/scenarios {
-  HostProcess, becomes_true, main_host, read_file, start_command, write_file,
+  HostProcess, becomes_true, main_host, power_loss, read_file, start_command, write_file,
 }
 
 fn with_machine(scene: fn()) {
@@ -80,6 +80,51 @@ test "a slip that can't be saved is still printed" with scenarios {
     expect app.wait_for_exit(1m) == 1 and read_file(slip_name()) is none
     expect app.terminal_output().contains("CASH DRAWER CLOSEOUT")
     expect screen(app).contains("the slip wasn't saved")
+  })
+}
+
+test "whatever fails, the earlier slip is kept, and a new one is whole or isn't there"
+    with scenarios {
+  with_machine(() => {
+    (earlier, later) = (slip_name(), slip_name("-2"))
+    write_file(earlier, "this morning")
+    power_loss()
+    app = ready_to_write("", 3)
+    simulate(() => {
+      app.type_text("w")
+      _ = app.wait_for_exit(1m)
+    })
+
+    exit_code = app.wait_for_exit(1m)
+    if exit_code == 0 { power_loss() }
+    expect read_file(earlier) == "this morning"
+    if read_file(later) is some(saved) {
+      expect saved.starts_with("CASH DRAWER CLOSEOUT") and saved.ends_with("____________________\n")
+    } else {
+      expect exit_code != 0 and not app.terminal_output().contains("Saved as")
+    }
+
+    if exit_code == 1 {
+      expect screen(app).contains("the slip wasn't saved")
+      expect app.terminal_output().contains("Deposit $200.00, and keep $100.00")
+    }
+  })
+}
+
+test "quitting before the reveal gives nothing away" with scenarios {
+  with_machine(() => {
+    app = start_command("", has_terminal: true)
+    press(app, "", "Drawer closeout")
+    press(app, "100\t3\t\t\tnqy", "no slip was written")
+    expect app.wait_for_exit(1s) == 1 and screen(app).trim() == "closeout: no slip was written"
+  })
+}
+
+test "keys that follow w can't change or lose the slip" with scenarios {
+  with_machine(() => {
+    app = ready_to_write("", 3)
+    press(app, "w" + "\x1b[Z".repeat(4) + "1\t", "Saved as")
+    expect app.wait_for_exit(1s) == 0 and holds(slip_name(), "Deposit $200.00, and keep $100.00")
   })
 }
 

@@ -2,7 +2,7 @@
 
 ## Open questions
 - **Which currency?** The spec says "cent" and no more. The form counts US notes, coins and standard rolls.
-- **May a roll be opened?** Yes, since the drawer then "allows" the target, but only if that gets nearer to the target than any choice with that roll sealed. Kept and removed then add up to the count in coins, and the slip says which rolls to open.
+- **May a roll be opened?** Yes, since the drawer then "allows" the target, but only if leaving it sealed would miss the target by more, with the other rolls as the slip has them. If different rolls would do, the larger coins stay sealed, so 75 cents can open the dimes and the pennies where the quarters alone would do. Should it open the fewest rolls instead? Kept and removed then add up to the count in coins, and the slip says which rolls to open.
 - **What if the target can't be hit?** The nearest possible amount is kept, and the slip says by how much it misses. A tie goes to the amount that leaves a roll sealed, and otherwise to the lower.
 - **May entries change once the expected cash is shown?** Yes, or a suggested mistake couldn't be mended. The slip then says so, and gives the first difference too. Quitting and starting again leaves no such trace, since nothing is saved but the slip. Should it?
 

@@ -58,3 +58,58 @@ test "no roll is opened if the target can be hit with them sealed" (
 
   expect opened_coins(Split.choose(counted, wanted.total())) == []
 }
+
+// Every amount that can be kept from these pieces as they are, found by trying everything.
+fn plain_amounts(tally: Tally) -> Set<Int> {
+  var amounts = Set.of([0])
+  for piece in Piece.all {
+    if tally.get(piece) == 0 { continue }
+    for amount in amounts.keys() {
+      for count in 1..=tally.get(piece) { amounts.add(amount + count * piece.value.units) }
+    }
+  }
+
+  amounts
+}
+
+// A tie goes to the lower amount.
+fn plain_nearest(tally: Tally, cents: Int) -> Int {
+  plain_amounts(tally).keys().min_by(amount => ((amount - cents).abs(), amount))
+    else panic("0 is always there")
+}
+
+type Sparse = List<Piece> where it.size <= 5
+type SmallTarget = Int where 0 <= it <= 1500
+
+test "a roll is opened only if sealing it would miss by more, and a tie goes to the lower amount" (
+  pieces: Sparse,
+  roll: Coin,
+  cents: SmallTarget,
+) {
+  var counted = Tally {}
+  for piece in pieces + [roll.roll] { counted.set(piece, counted.get(piece) + 1) }
+  split = Split.choose(counted, Usd.units(cents))
+  miss = split.excess().units.abs()
+  expect split.kept.total().units == plain_nearest(split.available, cents)
+  if (plain_nearest(counted, cents) - cents).abs() == miss { expect opened_coins(split) == [] }
+  for coin in opened_coins(split) {
+    var sealed = copy split.available
+    sealed.set(coin.loose, counted.get(coin.loose))
+    sealed.set(coin.roll, counted.get(coin.roll))
+    expect (plain_nearest(sealed, cents) - cents).abs() > miss
+  }
+}
+
+test "if either of two rolls would do, the larger coins stay sealed" {
+  split = Split.choose(Tally.of([(:dime_roll, 1), (:nickel_roll, 1)]), 0.10)
+  expect opened_coins(split) == [:nickel] and split.excess() == 0
+
+  // That can open two rolls, where the quarters alone would have done.
+  other = Split.choose(Tally.of([(:quarter_roll, 1), (:dime_roll, 1), (:penny_roll, 1)]), 0.75)
+  expect opened_coins(other) == [:dime, :penny] and other.excess() == 0
+}
+
+test "a tie goes to the higher amount if that leaves a roll sealed" {
+  split = Split.choose(Tally.of([(:half_roll, 1)]), 9.75)
+  expect opened_coins(split) == [] and split.excess() == 0.25
+}

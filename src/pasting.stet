@@ -19,6 +19,8 @@ pub fn read_sales(text: Str) -> List<Sale> {
 }
 
 fn read_sale(line: Str) -> Sale? {
+  // A comma separates the columns, but ",50" may be half a dollar, and mustn't be read as $50.
+  if line.trim_start().starts_with(",") { return none }
   plain = line.lower_ascii().replace(",", " ")
   [number, word] = plain.words().list() else return none
   digits: Text = if number.strip_prefix("-$") is some(rest) {
@@ -48,6 +50,8 @@ test "a line that's in any doubt is refused by its number" {
     "0 cash",
     "1,250.00 cash",
     "12,50 card",
+    ",50 cash",
+    " ,50,card",
     "5 cash 2",
     "-$-5 cash",
   )

@@ -463,3 +463,37 @@ test "each count is shown, and valued, beside the name of its piece" {
   ]
   expect screen.contains("Counted $1,151.33")
 }
+
+test "any amount is entered to the cent, whether it's typed or pasted" (amount: Amount) {
+  if amount == 0 { return }
+  sign = if amount < 0 { "-" } else { "" }
+  digits = "{amount.units.abs() / 100}.{(amount.units.abs() % 100).zero_pad(2)}"
+  register = after(to_sales + "{sign}{digits}c" + pasted("{sign}${digits},cash"))
+  expect register.form.day.sales == [card(amount), cash(amount)]
+}
+
+test "a correction that's refused leaves its entry as it was" {
+  (keys, typed) = each(
+    (back + up, "0"),
+    (back + up, "-5"),
+    (back + up, "1,5"),
+    (up, "0"),
+    (up, "1.234"),
+    (up, "1000000000"),
+  )
+  register = after(short_day + keys + typed + each("\r", "\t", up, " ", pasted("1 cash")))
+  expect register.form.day == after(short_day).form.day and register.form.typed == typed
+}
+
+test "a paste waits for the amount that's being typed" {
+  register = after(to_sales + "7" + pasted("1 cash"))
+  expect register.form.day.sales == [] and register.screen.contains("Add that amount to the list")
+}
+
+test "the first difference outlasts later corrections, and goes if they're all undone" {
+  var register = after(to_result + "{back}1\r\t{back}2\r\t")
+  expect register.screen.contains("is $13.00 short")
+    and register.screen.contains("At first: $10.00 short.")
+  register.press("{back}{up}x{up}x\t")
+  expect register.screen.contains("is $10.00 short") and not register.screen.contains("At first")
+}

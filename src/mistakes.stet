@@ -191,9 +191,6 @@ fn wrong_entries(day: Day) -> List<Mistake> {
   tenders = List.filled_by(day.sales.size, at => Mistake.wrong_tender(at))
   repeats = List.filled_by(day.sales.size, at => Mistake.repeated_sale(at))
   unpaid = List.filled_by(day.payouts.size, at => Mistake.unpaid_payout(at))
-  prove every at in 0..day.sales.size {
-    tenders[at] == :wrong_tender(at) and repeats[at] == :repeated_sale(at)
-  }
 
   prove every mistake: Mistake {
     match mistake {
@@ -275,6 +272,7 @@ fn with_digits_swapped(amount: Amount) -> List<Amount> {
     if is_digit_swap(other, amount) { result.has(other) }
   }
 
+  // The list has every power of ten that an amount can need.
   prove every power in 0..10 { places[9 - power] == Int(10).pow(power) } by { cases power }
 
   places.filter_map(place => with_swap_at(amount, place))

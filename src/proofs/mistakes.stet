@@ -8,9 +8,6 @@ proof fn is_its_digits(number: Int, place: Int) {
       + number / (10 * place) % 10 * (10 * place)
       + number / place % 10 * place
       + number % place
-
-  prove number / (10 * place) == number / place / 10
-  prove number / (100 * place) == number / place / 100
 }
 
 proof fn swap_moves_by_nines(really: Amount, typed: Amount, place: Int) {

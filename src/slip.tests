@@ -115,10 +115,9 @@ test "the slip gives the difference and every cause, and the first difference if
   (mistaken, correction) = sketch.with_blunder(blunder)
   mended = corrected(mistaken, correction)
   for (first_day, day) in [(mistaken, mistaken), (mistaken, mended), (mended, mistaken)] {
-    closeout = Closeout.new(day, first_day, 0)
-    slip = text(closeout, "today")
+    slip = text(Closeout.new(day, first_day, 0), "today")
     check_outcome(slip, day, first_day)
-    expect lines_like("- _", slip) == closeout.causes
+    expect lines_like("- _", slip) == Closeout.new(day, day, 0).causes
   }
 }
 

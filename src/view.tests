@@ -398,6 +398,20 @@ test "doing what a suggestion says, by the keys, balances the drawer" (
   check_outcome(register.screen, register.form.day, day)
 }
 
+test "causes that don't fit on the screen can all be scrolled to" {
+  // Each of these 20 sales may have ended in .12, which would explain the 9 cents.
+  day = Day {
+    counted: Tally.of([(:one, 214), (:penny, 11)]),
+    sales: List.filled_by(20, at => cash(Usd.units(100 * at + 121))),
+  }
+
+  var register = after(keys_for(day) + "\ty")
+  for number in 1..=20 {
+    expect register.screen.contains("may really have been ${number}.12 (no. {number}).")
+    register.press(down)
+  }
+}
+
 // What the deposit step shows between the rule and the keys, once it has been scrolled through.
 fn Register.deposit_lines(edit self) -> List<Text> {
   var lines = List<Text>()

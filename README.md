@@ -22,15 +22,26 @@ Tab goes to the next step, Shift-Tab goes back, and `q` quits. To correct an ent
 To try it, type `150` Tab, Enter Enter `7` Enter Enter `3` Tab, Tab, `5` Enter `10` Enter Tab `y`. The drawer is $10.00 short, and the first suggestion is that the $10.00 sale was really paid by card. Tab and `w` then write a slip that deposits $5.00.
 
 ## What's proved
-- For every denomination, the pieces kept and the pieces removed add up to the count, and so do their values. If a roll has to be opened, this holds for that coin's rolled and loose coins together.
-- No other choice of notes and coins from the drawer is nearer to the target, even with rolls opened. So the starting change is exact whenever it can be.
-- The difference is the counted cash plus the payouts, less the opening cash and the cash sales. Mending any one suggested mistake brings it to exactly zero.
-- The form holds no result during the steps that take entries, and has none until the sales step has been left. A result is always for the current entries and target, and knows whether the entries differ from those that were first revealed.
-- The program writes files only through a call that refuses an existing file. A closeout ends in success only if that call succeeded.
+Each of these holds for every input, and says where its proof stops.
+
+- **Kept and removed.** For every denomination, the pieces kept and the pieces removed add up to the count, and so do their values. If a roll has to be opened, this holds for that coin's rolled and loose coins together. The deposit table has a row with those numbers for each piece that the drawer then has, and its rows add up to its totals. Writing a number as text, lining up the columns and drawing them are only tested.
+- **The starting change.** No other choice of notes and coins from the drawer is nearer to the target, even with rolls opened. So it's exact whenever it can be. What each piece is worth is only tested.
+- **The difference** is the counted cash plus the payouts, less the opening cash and the cash sales. The five amounts above it add up to it. Its wording as short or over is only tested.
+- **Suggestions.** Mending any one mistake that's found brings the difference to exactly zero. If the drawer doesn't balance, every mistake of the kinds in NOTES.md that would do so is found. Putting them into sentences is only tested.
+- **The reveal.** The form holds no result during the steps that take entries, and has none until the sales step has been left with a `y`. The compiler also keeps the view from calling the functions that add up the expected cash. The view can still read the entries, so that it doesn't add them up itself is only tested.
+- **A result is never stale.** Its causes are those of the current entries, and its starting change is for the current count and target. It has a first difference exactly when the entries differ from those that were first revealed, and that's the difference of those first entries.
+- **The slip.** Its sections include the deposit table, the difference, and a warning whenever there's a first difference. Their wording, and joining them into one text, are only tested. The text that's saved and printed is the slip of the result that was accepted.
+- **Saving.** The program writes files only through a call that refuses an existing file. A closeout ends in success only if that call succeeded, and reports an error if it didn't. That call is the library's, and on a disk with neither hard links nor an exclusive rename, two registers that save at the same instant could get past it.
 
 ## What's only tested
-- That mistakes are found at all, their order, and the sentences that describe them.
-- That the change is a useful mix, and that rolls stay sealed when they can.
-- The keys, the reading of typed and pasted amounts, and what the screen and the slip say. That includes the screen's showing no expected cash before you answer `y`.
+The tests read the program's words as a cashier would, with arithmetic of their own (src/cashier.tests).
 
-Overflow is checked at run time. The largest counts, with 100,000 sales, are tested in the built program.
+- **No screen before the reveal gives the totals away.** Registers that differ in one entry, so that they balance, are short and are over, get the same keys. They have to show the same text and colors, apart from that entry. This tries every key on every page and dialog, and drawn runs of keys.
+- **Doing what a sentence says balances the drawer,** for each entry that it numbers, on drawn days with each kind of mistake. That's also done by the keys. The order of the sentences is checked too.
+- **Doing what the slip or the deposit step says** uses up the drawer and comes to the totals that it gives, on drawn drawers.
+- The slip and the result step give the right expected cash, difference and first difference, on drawn days.
+- A roll is opened only when it's needed, and ties go as NOTES.md says, compared with trying everything on small drawers. That the change is a useful mix has only examples.
+- A kill, a power loss or a failing disk leaves an earlier slip alone, and the new one whole or absent. Registers that close at once each get a slip.
+- The keys, and the reading of typed and pasted amounts.
+
+Overflow and indexes are checked at run time, and the proofs say nothing of a call that such a check stops. The largest counts, with 100,000 sales, are tested in the built program.

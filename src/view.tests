@@ -102,6 +102,21 @@ test "a sale is cash at Enter and card at c" {
   expect after(to_sales + "4.5\r20c-3\r\rc0\r").form.day.sales == [cash(4.50), card(20), cash(-3)]
 }
 
+test "a sale with a stray key in it isn't added as some other sale" {
+  register = after(to_sales + each("12 50", "12/50", "(5.00)", "20C15", "12.50 cash") + "\r")
+  expect register.form.day.sales == [] and register.screen.contains("Type dollars and cents")
+}
+
+test "a sum or an amount isn't taken for a count" {
+  register = after(to_count + each("10+5", "2*20", "$60") + "\r")
+  expect register.form.day.counted == Tally {} and register.screen.contains("A count is a whole")
+}
+
+test "an amount can be typed with its dollar sign" {
+  day = after("$150\t\t$2\r\r\t$4.50\r-$3c").form.day
+  expect day.opening == 150 and day.payouts[0].amount == 2 and day.sales == [cash(4.50), card(-3)]
+}
+
 test "an amount isn't left behind on the blank row" {
   register = after(to_sales + "1\r2" + each("\t", back, up))
   expect register.form.step == :sales and register.form.row == 1 and register.form.typed == "2"

@@ -501,6 +501,42 @@ test "any amount is entered to the cent, whether it's typed or pasted" (amount: 
   expect register.form.day.sales == [card(amount), cash(amount)]
 }
 
+// Each sort of place where a number is typed, the keys that reach it, and the characters that the
+// last line lists as keys there.
+table Field  | keys: Str            | shortcuts: Str {
+  opening    | "150\r\x1b[A"        | "q"
+  target     | "150\r"              | "q"
+  count      | to_count             | "q"
+  new_payout | to_payouts           | "q"
+  old_payout | "150\t\t5\r\r\x1b[A" | "qx"
+  new_sale   | to_sales             | "qc"
+  old_sale   | "150\t\t\t5\r\x1b[A" | "qx "
+}
+
+// A character that's pressed between two digits is kept, so the digits are never read as 12.
+fn check_typing(field: Field, char: Char) {
+  if char.is_unsafe_to_print() or field.shortcuts.char_list().has(char) { return }
+  var register = after(field.keys)
+  before = copy register.form
+  register.press("1{char}2")
+  expect register.form.typed == "1{char}2"
+
+  register.press("\r")
+  if char.is_digit() or (char == '.' and field != :count) {
+    expect register.form.notice == ""
+  } else {
+    expect register.form.notice != "" and register.form.typed == "1{char}2"
+    expect register.form.day == before.day and register.form.target() == before.target()
+  }
+}
+
+test "every character on the keyboard is typed into every field, and only numbers are entered" {
+  field = each(Field.all)
+  for byte in 32..127 { check_typing(field, Char(u8(byte))) }
+}
+
+test "so is any other character" (field: Field, char: Char) { check_typing(field, char) }
+
 test "a correction that's refused leaves its entry as it was" {
   (keys, typed) = each(
     (back + up, "0"),

@@ -5,18 +5,25 @@ pub type Usd = Decimal(2)
 // An amount that's typed in. The range keeps totals far from overflowing.
 pub type Amount = Usd where -999_999_999.99 <= it <= 999_999_999.99
 
-// Reads dollars, with up to two decimal places. It refuses 12,50 and 1.500, which mean different
-// amounts to different people.
+// Reads dollars, with up to two decimal places, and with or without a dollar sign. It refuses 12,50
+// and 1.500, which mean different amounts to different people.
 pub fn read_amount(text: Str) -> Amount? {
   (_, cents) = text.cut('.')
   if (cents else "").size > 2 or text.bytes.any(byte => byte.is_letter()) { return none }
-  Amount.of(try Usd.read(text))
+  digits: Text = if text.strip_prefix("-$") is some(rest) {
+    "-{rest}"
+  } else {
+    text.trim_prefix("$")
+  }
+
+  Amount.of(try Usd.read(digits))
 }
 
 expect read_amount("12") == 12 and read_amount("12.5") == 12.50 and read_amount("-0.05") == -0.05
 expect read_amount(".25") == 0.25 and read_amount("7.") == 7
+expect read_amount("$12") == 12 and read_amount("-$0.05") == -0.05
 
-expect ["", ".", "-", "1.500", "12,50", "1.2.3", "1-2", "1e2", "1000000000"].all(
+expect ["", ".", "-", "1.500", "12,50", "1.2.3", "1-2", "1e2", "$", "5$", "5 ", "1000000000"].all(
   text => read_amount(text) is none
 )
 

@@ -23,13 +23,7 @@ fn read_sale(line: Str) -> Sale? {
   if line.trim_start().starts_with(",") { return none }
   plain = line.lower_ascii().replace(",", " ")
   [number, word] = plain.words().list() else return none
-  digits: Text = if number.strip_prefix("-$") is some(rest) {
-    "-{rest}"
-  } else {
-    number.trim_prefix("$")
-  }
-
-  amount = try read_amount(digits)
+  amount = try read_amount(number)
   if amount == 0 { return none }
   Sale { amount, tender: try Tender.from_name(word) }
 }

@@ -16,6 +16,8 @@ const bad = Style { color: :red, bold: true }
 const count_width = 7
 const amount_width = 16
 
+const quit_key = 'q'
+
 // This runs again after every key, so the form may change only inside a handler.
 pub fn show(edit form: Form) {
   // The expected cash is worked out only for a step after the reveal, and that takes a y.
@@ -45,7 +47,7 @@ pub fn show(edit form: Form) {
     form.previous_step()
   }
 
-  if ui.is_pressed(:char('q'), help: "quit") {
+  if ui.is_pressed(:char(quit_key), help: "quit") {
     if form.is_blank() { ui.quit() } else { form.ask_to_quit() }
   }
 
@@ -280,16 +282,16 @@ fn field_keys(edit form: Form) {
   typing_keys(edit form)
 }
 
-// Marks that a field can't hold are typed too, and then refused. Skipping them would turn a count
-// of 1.5 into 15.
+// Characters that a field can't hold are typed too, and then refused. Skipping them would turn a
+// count of 1.5 into 15, or a sale of "12 50" into $1,250.
 fn typing_keys(edit form: Form) {
-  for char in "0123456789.,-".chars {
-    if ui.is_pressed(:char(char)) { form.type_char(char) }
-  }
-
   ui.on_event(event => {
-    :paste(text) = event else return false
-    form.paste(text)
+    match event {
+      :key(:char(char), :plain) if char != quit_key => form.type_char(char)
+      :paste(text) => form.paste(text)
+      else => return false
+    }
+
     true
   })
 

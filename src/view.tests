@@ -144,7 +144,9 @@ const short_day = "150\t\r\r8\r\r\r\r8\r\r\r1\t12\rmilk\r\t30.25\r99c10\r"
 const to_result = short_day + "\ty"
 
 test "the expected cash is revealed only after the last step, and a yes" {
-  var register = after(short_day + "y\t")
+  var register = after(short_day + "y")
+  expect register.form.closeout is none
+  register.press(backspace + "\t")
   expect register.screen.contains("You've counted $168.25, with 1 payout and 3")
   register.press("\r\tn")
   expect register.form.step == :sales and not register.screen.contains("178.25")
@@ -308,10 +310,12 @@ fn Worlds.press(edit self, keys: Str) {
 }
 
 // Every key that the screen listens for but a yes, so that a key that's added later is tried too.
+// The session can't list what's typed or pasted.
 fn Worlds.events(self) -> List<tui.Event> {
   events =
     @all[0].register.session.active_events().filter(event => event is not :key(:char('y'), _))
-  events + [tui.Event.paste("3 cash"), tui.Event.paste("what?")]
+  typing = "0123456789.,-$z".char_list().map(char => tui.Event.key(:char(char), :plain))
+  events + typing + [tui.Event.paste("3 cash"), tui.Event.paste("what?")]
 }
 
 fn Worlds.send(edit self, event: tui.Event) {
@@ -546,8 +550,13 @@ test "a correction that's refused leaves its entry as it was" {
     (up, "1.234"),
     (up, "1000000000"),
   )
-  register = after(short_day + keys + typed + each("\r", "\t", up, " ", pasted("1 cash")))
-  expect register.form.day == after(short_day).form.day and register.form.typed == typed
+  key = each("\r", "\t", up, " ", pasted("1 cash"))
+  register = after(short_day + keys + typed + key)
+  expect register.form.day == after(short_day).form.day
+
+  // A payout has no tender to switch, so Space is typed there.
+  expect register.form.typed
+    == if key == " " and register.form.step is :payouts { "{typed} " } else { typed }
 }
 
 test "a paste waits for the amount that's being typed" {

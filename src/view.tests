@@ -74,6 +74,10 @@ test "Backspace takes off a digit, and Escape leaves the count as it was" {
   expect after(to_count + "4{up}9{escape}\r").form.day.counted.get(:hundred) == 4
 }
 
+test "Backspace takes off a digit on a terminal that sends it as Ctrl-H" {
+  expect after(to_count + "12\x083\r").form.day.counted.get(:hundred) == 13
+}
+
 test "what isn't a count stays on its row to be corrected" {
   typed = each("1.5", "-1", "1,000", "1000000", "99999999999999999999")
   register = after(to_count + typed + each("\r", "\t", down, back))

@@ -210,6 +210,14 @@ test "no keys get around the question, or break the form" (keys: List<Key>) {
   }
 }
 
+test "both codes for Backspace do the same, wherever they're pressed" (
+  field: Field,
+  keys: List<Key>,
+) {
+  typed = field.keys + "12{backspace}" + keys.first_items(30).map(key => Text(key.sends)).join("")
+  expect after(typed.replace(backspace, "\x08")).form == after(typed).form
+}
+
 test "the last step says what to keep and what to remove, for the target that was chosen" {
   expect after(to_result + "\t").screen.contains("Deposit $20.00, and keep $148.25")
   screen = after(to_result + back.repeat(4) + "\r103\t\t\t\t\t").screen

@@ -295,6 +295,7 @@ fn typing_keys(edit form: Form) {
     true
   })
 
-  if ui.is_pressed(:backspace) { form.backspace() }
+  // Some terminals send Backspace as Ctrl-H.
+  if ui.is_pressed(:backspace) or ui.is_pressed(:char('h'), mods: :ctrl) { form.backspace() }
   if not form.typed.is_empty() and ui.is_pressed(:escape, help: "cancel") { form.discard_typed() }
 }

@@ -70,6 +70,11 @@ test "two digits can be swapped in a cash sale or a payout" {
   expect with_digits_swapped(999_999_999.89) == [999_999_998.99, 999_999_999.98]
 }
 
+test "a swap is found when it put a zero first, as when 50.00 is typed as 05.00" {
+  expect explanations(day_off_by(45, sales: [cash(5)])) == [:mistyped_sale(0, 50)]
+  expect explanations(day_off_by(-270, payouts: [35])) == [:mistyped_payout(0, 305)]
+}
+
 type Few = Int where 0 <= it <= 3
 
 test "a piece that's miscounted by one is always found" (

@@ -302,8 +302,9 @@ pub fn Sketch.with_blunder(self, blunder: Blunder) -> (Day, Correction) {
   (day, correction)
 }
 
+// What was typed may have begun with a zero.
 fn mistyped(cents: Int, choice: Int) -> Int {
-  var digits = cents.abs().zero_pad(3).into_bytes()
+  var digits = "0{cents.abs().zero_pad(2)}".into_bytes()
   at = choice % (digits.size - 1)
   digits.swap(at, at + 1)
   cents.sign() * (digits.to_int() else panic("those are all digits"))

@@ -87,11 +87,11 @@ pub spec fn is_digit_swap(really: Amount, typed: Amount) -> Bool {
   any power in 0..=10 { is_swap_at(really, typed, Int(10).pow(power)) }
 }
 
-// Whether only the digits at `place` and to its left have changed places. An amount is written with
-// at least three digits, as in 0.05.
+// Whether only the digits at `place` and to its left have changed places. Either can be a leading
+// zero, as when 50.00 is typed as 05.00.
 spec fn is_swap_at(really: Amount, typed: Amount, place: Int) -> Bool {
   (a, b) = (really.units.abs(), typed.units.abs())
-  0 < 10 * place <= max(b, 100)
+  place > 0
     and really != typed
     and really.units.sign() == typed.units.sign()
     and a / (100 * place) == b / (100 * place)

@@ -266,7 +266,7 @@ const places: [Int; 10] = [
   1_000_000_000, 100_000_000, 10_000_000, 1_000_000, 100_000, 10_000, 1000, 100, 10, 1,
 ]
 
-// The amounts that differ from this one by a swap of two neighboring digits, as it's written.
+// The amounts that differ from this one by a swap of two neighboring digits.
 fn with_digits_swapped(amount: Amount) -> List<Amount> {
   claim every other: Amount {
     if is_digit_swap(other, amount) { result.has(other) }
@@ -274,6 +274,7 @@ fn with_digits_swapped(amount: Amount) -> List<Amount> {
 
   // The list has every power of ten that an amount can need.
   prove every power in 0..10 { places[9 - power] == Int(10).pow(power) } by { cases power }
+  prove every other: Amount { not is_swap_at(other, amount, Int(10).pow(10)) }
 
   places.filter_map(place => with_swap_at(amount, place))
 }
@@ -292,6 +293,6 @@ fn with_swap_at(amount: Amount, place: Int) -> Amount? {
     swap_moves_by_nines(other, amount, place)
   }
 
-  if left == right or 10 * place > max(cents, 100) { return none }
+  if left == right { return none }
   Amount(Usd.units((cents + 9 * place * (right - left)) * amount.units.sign()))
 }

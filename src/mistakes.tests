@@ -102,9 +102,9 @@ test "a sale with the wrong tender is always found" (
   expect found.all(mistake => mended(day, mistake).difference() == 0)
 }
 
-// Swaps the digits in the amount's text, as a finger would.
+// Swaps the digits in the amount's text, as a finger would. The largest amount has 11.
 fn plain_swaps(amount: Amount) -> List<Amount> {
-  digits = amount.units.abs().zero_pad(3).into_bytes()
+  digits = amount.units.abs().zero_pad(11).into_bytes()
   var amounts = List<Amount>()
   for at in 1..digits.size {
     if digits[at - 1] == digits[at] { continue }

@@ -53,6 +53,10 @@ test "a note can be in the wrong slot, but not in a roll's" {
   expect explanations(day_off_by(18, [(:twenty, 1), (:nickel_roll, 1)])) == []
 }
 
+test "the drawer's only $50 note can have been counted with the twenties" {
+  expect explanations(day_off_by(-30, [(:twenty, 4)])) == [:mixed_up(:twenty, :fifty)]
+}
+
 test "a sale is repeated only if it follows its twin" {
   expect explanations(day_off_by(-4.44, sales: [cash(4.44), cash(4.44), card(1), cash(4.44)]))
     == [:wrong_tender(0), :wrong_tender(1), :wrong_tender(3), :repeated_sale(1)]

@@ -280,7 +280,7 @@ pub fn Sketch.with_blunder(self, blunder: Blunder) -> (Day, Correction) {
     :mix_up => {
       others = Piece.all.filter(piece => piece.kind == @piece.kind and piece != @piece)
       other = others[@detail % others.size]
-      for piece in [@piece, other] { day.counted.set(piece, max(day.counted.get(piece), 1)) }
+      day.counted.set(@piece, max(day.counted.get(@piece), 1))
       :move_one(@piece, other)
     }
     :wrong_tender => :switch_tender(sale + 1)

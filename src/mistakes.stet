@@ -72,7 +72,7 @@ pub spec fn is_simple(mistake: Mistake, day: Day) -> Bool {
     }
     :mixed_up(counted_as, really) => counted_as.kind == really.kind
       and day.counted.get(counted_as) > 0
-      and 0 < day.counted.get(really) < Size.largest()
+      and day.counted.get(really) < Size.largest()
     :wrong_tender(at) => at < day.sales.size
     :repeated_sale(at) => 0 < at < day.sales.size and day.sales[at] == day.sales[at - 1]
     :mistyped_sale(at, really) =>

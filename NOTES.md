@@ -17,7 +17,7 @@
 - The opening cash has to be typed, even if it's 0. A count that's skipped is 0.
 - To keep totals from overflowing, a count is at most 999,999, and an amount is under a billion dollars. A payout is positive, and a sale isn't zero.
 - A character that isn't listed as a key is typed into the field, so a stray one gets the entry refused. An amount may have a dollar sign, but one with a comma, a space or more than two decimal places is refused. So is a whole paste, if any line of it is wrong.
-- A suggestion is always a single mistake. In order, they are: a sale with the wrong tender, a sale that repeats the one before it, a payout that's listed twice or wasn't paid, one piece miscounted, one piece counted as another of its kind that the drawer has, two or three of a piece miscounted, two neighboring digits swapped in a sale or a payout (even 05.00 for 50.00), and one missed piece of a sort that was counted as 0.
+- A suggestion is always a single mistake. In order, they are: a sale with the wrong tender, a sale that repeats the one before it, a payout that's listed twice or wasn't paid, one piece miscounted, one piece counted as another of its kind, two or three of a piece miscounted, two neighboring digits swapped in a sale or a payout (even 05.00 for 50.00), and last, for a sort that was counted as 0, one piece that was missed or was counted as another of its kind.
 - A suggested recount can be just over 999,999, and then can't be entered.
 - Entries that are alike share one suggestion, which lists the first five by number.
 - The starting change aims for 16% in $10 notes, 28% each in $5 and $1 notes, and the rest in quarters, dimes, nickels and pennies. Other pieces stay when those can't make up the target.

@@ -28,7 +28,7 @@ fn rank(correction: Correction, day: Day) -> Int {
     :remove_payout(_) => 3
     :recount(piece, more) if day.counted.get(piece) == 0 and more == 1 => 8
     :recount(_, 1 | -1) => 4
-    :move_one(_, _) => 5
+    :move_one(_, to) => if day.counted.get(to) == 0 { 9 } else { 5 }
     :recount(_, _) => 6
     :retype_sale(_, _) | :retype_payout(_, _) => 7
   }

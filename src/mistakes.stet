@@ -136,7 +136,7 @@ fn effect_of_mending(mistake: Mistake, day: Day) -> Usd {
 }
 
 // An entry that matches the difference is better evidence than a piece that does, and a piece that
-// the drawer has none of comes last.
+// was counted as 0 comes last.
 fn candidates(day: Day) -> List<Mistake> {
   claim every mistake: Mistake {
     if is_simple(mistake, day) { result.has(mistake) }
@@ -154,12 +154,13 @@ fn candidates(day: Day) -> List<Mistake> {
   groups = [
     wrong_entries(day),
     miscounts(present, 1),
-    mix_ups(present),
+    mix_ups(present, present),
     miscounts(present, 2),
     miscounts(present, 3),
     mistyped_sales(day.sales),
     mistyped_payouts(day.payouts),
     miscounts(absent, 1),
+    mix_ups(present, absent),
   ]
   prove every mistake: Mistake {
     if is_simple(mistake, day) { groups.any(group => group.has(mistake)) }
@@ -214,18 +215,18 @@ fn miscounts(pieces: [Piece], count: Size) -> List<Mistake> {
   pieces.flat_map(piece => [Mistake.miscount(piece, count), Mistake.miscount(piece, -count)])
 }
 
-fn mix_ups(pieces: [Piece]) -> List<Mistake> {
+fn mix_ups(counted: [Piece], real: [Piece]) -> List<Mistake> {
   claim every mistake: Mistake {
     if mistake is :mixed_up(counted_as, really)
-        and pieces.has(counted_as)
-        and pieces.has(really)
+        and counted.has(counted_as)
+        and real.has(really)
         and really.kind == counted_as.kind {
       result.has(mistake)
     }
   }
 
-  pieces.flat_map(counted_as => {
-    alike = pieces.filter(really => really.kind == counted_as.kind)
+  counted.flat_map(counted_as => {
+    alike = real.filter(really => really.kind == counted_as.kind)
     alike.map(really => Mistake.mixed_up(counted_as, really))
   })
 }

@@ -50,7 +50,8 @@ test "only what was counted can have been counted twice" {
 
 test "a note can be in the wrong slot, but not in a roll's" {
   expect explanations(day_off_by(19, [(:twenty, 1), (:one, 1)])) == [:mixed_up(:twenty, :one)]
-  expect explanations(day_off_by(18, [(:twenty, 1), (:nickel_roll, 1)])) == []
+  expect explanations(day_off_by(18, [(:twenty, 1), (:nickel_roll, 1)]))
+    == [:mixed_up(:twenty, :two)]
 }
 
 test "the drawer's only $50 note can have been counted with the twenties" {

@@ -239,6 +239,11 @@ test "Ctrl-C asks first from a dialog too" {
   expect not register.session.has_quit() and register.screen.contains("Quit without a slip?")
 }
 
+test "a payout's reason outlasts a Ctrl-C that's taken back" {
+  register = after(to_payouts + "5\rwindow\x03n cleaner\r")
+  expect register.form.day.payouts == [Payout { amount: 5, reason: "window cleaner" }]
+}
+
 fn pasted(text: Str) -> Text { "\x1b[200~{text}\x1b[201~" }
 
 test "a pasted list goes after the sales that were typed" {

@@ -244,6 +244,16 @@ test "a payout's reason outlasts a Ctrl-C that's taken back" {
   expect register.form.day.payouts == [Payout { amount: 5, reason: "window cleaner" }]
 }
 
+test "going on after Ctrl-C changes nothing, wherever it's pressed" (keys: List<Key>) {
+  var register = after(each(to_count, to_payouts + "5\r", short_day + "\t", to_result))
+  for key in keys.first_items(15) + [Key.digit] {
+    before = copy register
+    register.press("\x03n")
+    expect register.form == before.form and register.styled == before.styled
+    register.press(key.sends)
+  }
+}
+
 fn pasted(text: Str) -> Text { "\x1b[200~{text}\x1b[201~" }
 
 test "a pasted list goes after the sales that were typed" {

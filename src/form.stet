@@ -34,7 +34,7 @@ table Refusal     | message: Str {
 }
 
 // What the cashier has to answer before doing anything else.
-pub type Question = payout_reason(Amount) | reveal | quit
+pub type Question = payout_reason(Amount) | reveal
 
 pub type Form {
   pub readonly step: Step = :start,
@@ -46,6 +46,8 @@ pub type Form {
   pub readonly day: Day = Day {},
   pub readonly has_opening: Bool = false,
   pub readonly question: Question? = none,
+  // This is asked ahead of any other question, which waits for the answer.
+  pub readonly is_asking_to_quit: Bool = false,
   // What's been typed in answer to `:payout_reason`.
   pub reason: Text = "",
   pub readonly closeout: Closeout? = none,
@@ -170,7 +172,9 @@ pub fn Form.add_payout(edit self) {
 // Nothing can be entered before the opening cash or the target is.
 pub fn Form.is_blank(self) -> Bool { not @has_opening and @chosen_target is none }
 
-pub fn Form.ask_to_quit(edit self) { @question = :quit }
+pub fn Form.ask_to_quit(edit self) { @is_asking_to_quit = true }
+
+pub fn Form.go_on(edit self) { @is_asking_to_quit = false }
 
 pub fn Form.dismiss_question(edit self) { @question = none }
 

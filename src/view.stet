@@ -53,15 +53,16 @@ pub fn show(edit form: Form) {
 
   // Ctrl-C asks too, even from a dialog. A second one is left to interrupt the program.
   ui.intercept_keys(event => {
-    should_ask = event is :key(:char('c'), :ctrl) and not form.is_blank() and form.question != :quit
+    should_ask =
+      event is :key(:char('c'), :ctrl) and not form.is_blank() and not form.is_asking_to_quit
     if should_ask { form.ask_to_quit() }
     should_ask
   })
 
+  if form.is_asking_to_quit { return quit_dialog(edit form) }
   match form.question {
     some(:payout_reason(amount)) => reason_dialog(edit form, amount)
     some(:reveal) => reveal_dialog(edit form)
-    some(:quit) => quit_dialog(edit form)
     none => {}
   }
 }
@@ -212,7 +213,7 @@ fn quit_dialog(edit form: Form) {
     ui.text("Everything that you've entered will be lost.")
     ui.label("")
     if ui.is_pressed(:char('y'), help: "quit") { ui.quit() }
-    if is_declined("go on") { form.dismiss_question() }
+    if is_declined("go on") { form.go_on() }
     ui.key_help()
   })
 }

@@ -22,6 +22,7 @@ const quit_key = 'q'
 pub fn show(edit form: Form) {
   // The expected cash is worked out only for a step after the reveal, and that takes a y.
   claim never uses Closeout.new except [Form.open]
+  claim if form.has_revealed() and not (old form).has_revealed() { Form.confirm_reveal returned _ }
   claim before Form.confirm_reveal(_) {
     last ui.is_pressed(key, _, _) returned true and key == :char('y')
   }

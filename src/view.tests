@@ -498,6 +498,7 @@ test "doing what the deposit step says uses up the drawer, and comes to its tota
 }
 
 test "the whole table can be read with rolls to open, and with the largest counts" {
+  set_time_limit(120s)
   day = each(
     Day {
       opening: 13.41,

@@ -5,6 +5,7 @@
 - **May a roll be opened?** Yes, since the drawer then "allows" the target, but only if leaving it sealed would miss the target by more, with the other rolls as the slip has them. If different rolls would do, the larger coins stay sealed, so 75 cents can open the dimes and the pennies where the quarters alone would do. Should it open the fewest rolls instead? Kept and removed then add up to the count in coins, and the slip says which rolls to open.
 - **What if the target can't be hit?** The nearest possible amount is kept, and the slip says by how much it misses. A tie goes to the amount that leaves a roll sealed, and otherwise to the lower.
 - **May entries change once the expected cash is shown?** Yes, or a suggested mistake couldn't be mended. The slip then says so, and gives the first difference too. Quitting and starting again leaves no such trace, since nothing is saved but the slip. Should it?
+- **Should unusual pieces stay only as a last resort?** Today $2 notes, $1 coins and halves can stay although the usual pieces would make the target. From fifteen $10, fifty $2 and ten $1 notes, $150 keeps eleven tens, fifteen twos and the ones. The alternative is fourteen tens and the ones.
 
 ## Rules that must always hold
 1. I can't see the expected cash, or the difference, until I've entered the count, the payouts and the sales.
@@ -20,7 +21,7 @@
 - A suggestion is always a single mistake. In order, they are: a sale with the wrong tender, a sale that repeats the one before it, a payout that's listed twice or wasn't paid, one piece miscounted, one piece counted as another of its kind, two or three of a piece miscounted, two neighboring digits swapped in a sale or a payout (even 05.00 for 50.00), and last, for a sort that was counted as 0, one piece that was missed or was counted as another of its kind.
 - A suggested recount can be just over 999,999, and then can't be entered.
 - Entries that are alike share one suggestion, which lists the first five by number.
-- The starting change aims for 16% in $10 notes, 28% each in $5 and $1 notes, and the rest in quarters, dimes, nickels and pennies. Other pieces stay when those can't make up the target.
+- The starting change aims for 16% in $10 notes, 28% each in $5 and $1 notes, and the rest in quarters, dimes, nickels and pennies. Other pieces fill in when the drawer is low on those.
 - Changing only tomorrow's target doesn't count as changing the entries.
 - A slip is named for the local date when it's written, with -2, -3 and so on if that name is taken. If it can't be saved, it's still printed.
 - Quitting asks first if anything has been entered. A second Ctrl-C or a signal doesn't ask, and the entries are lost.

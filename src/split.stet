@@ -19,7 +19,7 @@ pub type Split {
   }
 
 // The percentage of the starting change that should be in each piece, if the drawer has enough.
-// Large notes and unusual pieces are little use as change, so they stay only when they're needed.
+// Large notes and unusual pieces are little use as change, so they only fill in for the others.
 table usual_share(piece: Piece) -> u8 {
   :ten                                  => 16
   :five                                 => 28

@@ -12,6 +12,11 @@ test "a large note stays if the target needs it" {
   expect split.removed == Tally.of([(:fifty, 1), (:twenty, 1)])
 }
 
+test "in a drawer that's low on small notes, unusual pieces can stay in place of tens" {
+  split = Split.choose(Tally.of([(:ten, 15), (:two, 50), (:one, 10)]), 150)
+  expect split.kept == Tally.of([(:ten, 11), (:two, 15), (:one, 10)])
+}
+
 test "a drawer that holds less than the target keeps everything" {
   counted = Tally.of([(:twenty, 2), (:dime, 3)])
   split = Split.choose(counted, 150)

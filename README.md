@@ -26,7 +26,7 @@ Each of these holds for every input, and says where its proof stops.
 
 - **Kept and removed.** For every denomination, the pieces kept and the pieces removed add up to the count, and so do their values. If a roll has to be opened, this holds for that coin's rolled and loose coins together. The deposit table has a row with those numbers for each piece that the drawer then has, and its rows add up to its totals. Writing a number as text, lining up the columns and drawing them are only tested.
 - **The starting change.** No other choice of notes and coins from the drawer is nearer to the target, even with rolls opened. So it's exact whenever it can be. What each piece is worth is only tested.
-- **The difference** is the counted cash plus the payouts, less the opening cash and the cash sales. The five amounts above it add up to it. Its wording as short or over is only tested.
+- **The difference** is the counted cash plus the payouts, less the opening cash and the cash sales. Of the five amounts above it, the first three add up to the expected cash, and the count is off from that by the difference. Its wording as short or over is only tested.
 - **Suggestions.** Mending any one mistake that's found brings the difference to exactly zero. If the drawer doesn't balance, every mistake of the kinds in NOTES.md that would do so is found. Putting them into sentences is only tested.
 - **The reveal.** The form holds no result during the steps that take entries, and has none until the sales step has been left with a `y`. The compiler also keeps the view from calling the functions that add up the expected cash. The view can still read the entries, so that it doesn't add them up itself is only tested.
 - **A result is never stale.** Its causes are those of the current entries, and its starting change is for the current count and target. It has a first difference exactly when the entries differ from those that were first revealed, and that's the difference of those first entries.
@@ -42,6 +42,6 @@ The tests read the program's words as a cashier would, with arithmetic of their 
 - The slip and the result step give the right expected cash, difference and first difference, on drawn days.
 - A roll is opened only when it's needed, and ties go as NOTES.md says, compared with trying everything on small drawers. That the change is a useful mix has only examples.
 - A kill, a power loss or a failing disk leaves an earlier slip alone, and the new one whole or absent. Registers that close at once each get a slip.
-- The keys, and the reading of typed and pasted amounts.
+- The keys, and the reading of typed and pasted amounts. Every character is tried in every sort of field, and none may be skipped. Going on after Ctrl-C has to change nothing.
 
 Overflow and indexes are checked at run time, and the proofs say nothing of a call that such a check stops. The largest counts, with 100,000 sales, are tested in the built program.

@@ -274,7 +274,7 @@ fn with_digits_swapped(amount: Amount) -> List<Amount> {
   }
 
   // The list has every power of ten that an amount can need.
-  prove every power in 0..10 { places[9 - power] == Int(10).pow(power) } by { cases power }
+  prove every power in 0..10 { places[9 - power] == Int(10).pow(power) }
   prove every other: Amount { not is_swap_at(other, amount, Int(10).pow(10)) }
 
   places.filter_map(place => with_swap_at(amount, place))

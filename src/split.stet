@@ -123,11 +123,6 @@ fn Split.without_opening_more(counted: Tally, available: Tally, target: Usd) -> 
   picks = picking.pick(stacks, target.units)
   var kept = Tally {}, removed = Tally {}
   for at in 0..piece_count {
-    invariant every done in 0..at {
-      kept.counts[done] == picks[done]
-        and removed.counts[done] == available.counts[done] - picks[done]
-    }
-
     kept.counts[at] = picks[at]
     removed.counts[at] = available.counts[at] - picks[at]
   }

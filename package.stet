@@ -7,8 +7,9 @@ limits src/main.stet
   may run nothing
 
   // What the entries add up to reaches the screen only in a Closeout, which only the form can make.
-  only src/closeout, src/mistakes may use src/day.Day.expected, src/day.Day.difference
-  only src/closeout may use src/day.Day.sales_by, src/day.Day.paid_out, src/mistakes.explanations
+  only src/balance, src/mistakes may use src/day.Day.expected, src/day.Day.difference
+  only src/balance may use src/day.Day.sales_by, src/day.Day.paid_out
+  only src/closeout may use src/balance.Balance.new, src/mistakes.explanations
   only src/form may use src/closeout.Closeout.new
 
   // A fresh form would forget that the expected cash has been shown.

@@ -1,6 +1,7 @@
 // What the cashier has entered, and what each action does to it. Nothing here knows of the screen.
+import ./balance { is_first_difference }
 import ./cash { Piece, piece_count }
-import ./closeout { Closeout, is_first_difference }
+import ./closeout { Closeout }
 import ./day { Day, Payout, Sale, Tender }
 import ./money { Amount, dollars, read_amount }
 import ./pasting
@@ -59,10 +60,10 @@ pub type Form {
   // There's nothing to reveal while entries are being made, and what's revealed is never stale.
   claim @step.is_entry() == (@closeout is none)
   claim if @closeout is some(shown) {
-    shown.day == @day
+    shown.balance.day == @day
       and shown.split.target == (@chosen_target else @day.opening)
       and @first_day is some(first_day)
-      and is_first_difference(shown.first_difference, first_day, @day)
+      and is_first_difference(shown.balance.first_difference, first_day, @day)
   }
 
   // The first entries are fixed for good, and only by leaving the last step that takes any.

@@ -15,14 +15,16 @@ fn sections(closeout: Closeout, closed_at: Str) -> List<List<Text>> {
   claim result.has(instructions(closeout.split)) and result.has(split_table(closeout.split))
 
   // Whoever checks the slip learns of the difference, and of any change to the entries.
-  claim result.any(lines => lines.has(closeout.verdict()))
-  claim if closeout.change_warning() is some(warning) { result.any(lines => lines.has(warning)) }
+  claim result.any(lines => lines.has(closeout.balance.verdict()))
+  claim if closeout.balance.change_warning() is some(warning) {
+    result.any(lines => lines.has(warning))
+  }
 
   [
     ["CASH DRAWER CLOSEOUT", closed_at],
     instructions(closeout.split),
     split_table(closeout.split),
-    aligned(closeout.totals().map(((title, amount)) => [title, dollars(amount)])),
+    aligned(closeout.balance.totals().map(((title, amount)) => [title, dollars(amount)])),
     outcome(closeout),
     payouts(closeout),
     ["Counted by ____________________   Checked by ____________________"],
@@ -107,15 +109,15 @@ spec fn cents_listed(pieces: [Piece], tally: Tally) -> Int {
 }
 
 fn outcome(closeout: Closeout) -> List<Text> {
-  var lines: List<Text> = [closeout.verdict()]
-  if closeout.change_warning() is some(warning) { lines.push(warning) }
+  var lines: List<Text> = [closeout.balance.verdict()]
+  if closeout.balance.change_warning() is some(warning) { lines.push(warning) }
   if closeout.causes_heading() is some(heading) { lines.push(heading) }
   lines + closeout.causes.map(cause => "- {cause}")
 }
 
 fn payouts(closeout: Closeout) -> List<Text> {
   var lines = List<Text>()
-  for at, payout in closeout.day.payouts {
+  for at, payout in closeout.balance.day.payouts {
     reason = printf.replace_control_chars(payout.reason)
     lines.push("Payout {at + 1}: {dollars(payout.amount)} {reason}".trim_end())
   }

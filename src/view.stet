@@ -1,6 +1,7 @@
 // What the screen shows, and what each key does.
 import extra/term_ui as ui
 import extra/tui { Style }
+import ./balance { Balance }
 import ./cash { Kind, Piece }
 import ./closeout { Closeout }
 import ./form { Form, Step, opening_row, target_row }
@@ -22,6 +23,7 @@ const quit_key = 'q'
 pub fn show(edit form: Form) {
   // The expected cash is worked out only for a step after the reveal, and that takes a y.
   claim never uses Closeout.new except [Form.open]
+  claim never uses Balance.new except [Form.open]
   claim if form.has_revealed() and not (old form).has_revealed() { Form.confirm_reveal returned _ }
   claim before Form.confirm_reveal(_) {
     last ui.is_pressed(key, _, _) returned true and key == :char('y')
@@ -225,13 +227,16 @@ fn is_declined(help: Str) -> Bool {
 
 fn result_page(closeout: Closeout) {
   ui.column(
-    () => for (title, amount) in closeout.totals() {
+    () => for (title, amount) in closeout.balance.totals() {
       ui.label("{title.pad_end(16)}{dollars(amount).pad_start(amount_width)}")
     }
   )
   ui.column(() => {
-    ui.label(closeout.verdict(), style: if closeout.is_balanced() { good } else { bad })
-    if closeout.change_warning() is some(text) { ui.text(text, style: muted) }
+    ui.label(
+      closeout.balance.verdict(),
+      style: if closeout.balance.is_balanced() { good } else { bad },
+    )
+    if closeout.balance.change_warning() is some(text) { ui.text(text, style: muted) }
   })
 
   if closeout.causes_heading() is some(heading) {

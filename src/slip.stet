@@ -1,13 +1,18 @@
-// The deposit slip. The screen shows its part about the starting change in the same words.
+// The deposit slip. The screen shows its part about the starting change in the same words, and a
+// record has its part about the balance.
 import printf
 import unicode
+import ./balance { Balance }
 import ./cash { Coin, Piece, Tally, cents_in }
 import ./closeout { Closeout }
 import ./money { dollars }
 import ./split { Split }
 
-pub fn text(closeout: Closeout, closed_at: Str) -> Text {
-  filled = sections(closeout, closed_at).filter(lines => not lines.is_empty())
+pub fn text(closeout: Closeout, closed_at: Str) -> Text { page(sections(closeout, closed_at)) }
+
+// Puts a blank line between the parts that have any lines.
+pub fn page(parts: [List<Text>]) -> Text {
+  filled = parts.filter(lines => not lines.is_empty())
   filled.map(lines => lines.join("\n")).join("\n\n") + "\n"
 }
 
@@ -24,7 +29,7 @@ fn sections(closeout: Closeout, closed_at: Str) -> List<List<Text>> {
     ["CASH DRAWER CLOSEOUT", closed_at],
     instructions(closeout.split),
     split_table(closeout.split),
-    aligned(closeout.balance.totals().map(((title, amount)) => [title, dollars(amount)])),
+    amounts(closeout.balance),
     outcome(closeout),
     payouts(closeout),
     ["Counted by ____________________   Checked by ____________________"],
@@ -108,9 +113,18 @@ spec fn cents_listed(pieces: [Piece], tally: Tally) -> Int {
   pieces.sum(piece => tally.get(piece) * piece.value.units)
 }
 
+pub fn amounts(balance: Balance) -> List<Text> {
+  aligned(balance.totals().map(((title, amount)) => [title, dollars(amount)]))
+}
+
+pub fn difference(balance: Balance) -> List<Text> {
+  var lines: List<Text> = [balance.verdict()]
+  if balance.change_warning() is some(warning) { lines.push(warning) }
+  lines
+}
+
 fn outcome(closeout: Closeout) -> List<Text> {
-  var lines: List<Text> = [closeout.balance.verdict()]
-  if closeout.balance.change_warning() is some(warning) { lines.push(warning) }
+  var lines = difference(closeout.balance)
   if closeout.causes_heading() is some(heading) { lines.push(heading) }
   lines + closeout.causes.map(cause => "- {cause}")
 }

@@ -1,5 +1,5 @@
 // What the cashier has entered, and what each action does to it. Nothing here knows of the screen.
-import ./balance { is_first_difference }
+import ./balance { Balance, is_first_difference }
 import ./cash { Piece, piece_count }
 import ./closeout { Closeout }
 import ./day { Day, Payout, Sale, Tender }
@@ -235,6 +235,20 @@ pub fn Form.accepted(self) -> Closeout? {
   claim if result is some(closeout) { @is_accepted and @closeout == closeout }
 
   if @is_accepted { @closeout } else { none }
+}
+
+// What has to be recorded if the form ends now. It's worked out afresh, since the entries may have
+// changed since a result was last shown.
+pub fn Form.unfinished(self) -> Balance? {
+  claim (result is not none) == (@has_revealed() and @accepted() is none)
+  claim if result is some(left) {
+    left.day == @day
+      and @first_day is some(first_day)
+      and is_first_difference(left.first_difference, first_day, @day)
+  }
+
+  if @accepted() is not none { return none }
+  Balance.new(@day, try @first_day)
 }
 
 pub fn Form.previous_step(edit self) {

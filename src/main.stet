@@ -1,6 +1,7 @@
 // closeout [FOLDER]
 //
-// Runs the closing form on the terminal, and then saves and prints its slip.
+// Runs the closing form on the terminal, and then saves and prints its slip. A form that's left
+// after the reveal saves a record instead.
 import cli
 import io
 import screen_io { ScreenIo }
@@ -8,8 +9,10 @@ import system
 import terminal
 import zone
 import extra/term_ui as ui
+import ./balance { Balance }
 import ./closeout { Closeout }
 import ./form { Form }
+import ./record
 import ./slip
 import ./view
 
@@ -20,20 +23,16 @@ data Options {
 
 Options is cli.Cli { folder as "FOLDER" }
 
-// The one call that writes refuses a name that's taken, so no slip is ever replaced.
+// The one call that writes refuses a name that's taken, so no file is ever replaced.
 claim never uses files except [io.save_new, io.stat, system.time_zone]
 
 // How long the program has to finish after a signal such as SIGTERM.
 const time_to_stop = 5s
 
-// Takes over the terminal, runs the view until it ends, and then puts the terminal back.
-fn run_on_screen(edit form: Form) -> ui.Ending {
-  // A paste has to arrive whole, since it's taken or refused whole.
-  options = ui.Options { uses_mouse: false, uses_alt: false, max_paste_bytes: Size.largest() }
+// Takes over the terminal, runs the form until it ends, and then puts the terminal back.
+fn run_on_screen(edit form: Form, folder: Path) -> ui.Ending {
   (ending, received) = terminal.full_screen(time_to_stop, screen => with ScreenIo = screen.io() {
-    ui.run(edit form, options, (edit draft, edit provider) => with ui.View = edit provider {
-      view.show(edit draft)
-    })
+    run_form(edit form, folder)
   })
 
   // If a signal stopped the program, it exits by that signal once main has returned.
@@ -41,15 +40,42 @@ fn run_on_screen(edit form: Form) -> ui.Ending {
   ending
 }
 
-// Later slips of the same day are numbered from 2.
-fn save_slip(folder: Path, date: Str, text: Str) -> Path {
+// The record is saved before the terminal is put back, since after that one more Ctrl-C would kill
+// the program. What's logged here is shown once it's back.
+fn run_form(edit form: Form, folder: Path) -> ui.Ending {
+  // A paste has to arrive whole, since it's taken or refused whole.
+  options = ui.Options { uses_mouse: false, uses_alt: false, max_paste_bytes: Size.largest() }
+  ending = ui.run(edit form, options, (edit draft, edit provider) => with ui.View = edit provider {
+    view.show(edit draft)
+  })
+
+  // A signal cancels this task, which would otherwise stop the save.
+  if form.unfinished() is some(balance) { as_cleanup(() => keep_record(balance, folder)) }
+  ending
+}
+
+// The local date, and the date and time as a heading gives them.
+fn local_now() -> (Text, Text) {
+  // The heading names its time zone, so UTC misleads nobody.
+  local = zone.local(system.time_zone()) catch _ { zone.Zone.new_utc() }
+  now = Clock.now()
+  (local.format("%Y-%m-%d", now), local.format("%Y-%m-%d %H:%M %Z", now))
+}
+
+type Paper = slip | unfinished
+
+// Later papers of the same sort and day are numbered from 2.
+fn file_name(paper: Paper, date: Str, number: Int) -> Text {
+  if number == 1 { "{paper.name}-{date}.txt" } else { "{paper.name}-{date}-{number}.txt" }
+}
+
+fn save(paper: Paper, folder: Path, date: Str, text: Str) -> Path {
   claim if succeeds { io.save_new(path: result) returned _ }
   claim before io.save_new(_, data, _) { data == text.bytes }
 
   var number = 1
   loop {
-    name = if number == 1 { "slip-{date}.txt" } else { "slip-{date}-{number}.txt" }
-    path: Path = "{folder}/{name}"
+    path: Path = "{folder}/{file_name(paper, date, number)}"
     io.save_new(path, text) catch io.Error { reason: :exists, .. } {
       number += 1
       continue
@@ -59,21 +85,31 @@ fn save_slip(folder: Path, date: Str, text: Str) -> Path {
   }
 }
 
+fn keep_record(balance: Balance, folder: Path) {
+  (date, left_at) = local_now()
+  path = save(:unfinished, folder, date, record.text(balance, left_at)) catch e {
+    return Log.line("closeout: the record couldn't be saved: {e}")
+  }
+
+  Log.line("closeout: a record was saved as {path.display()}")
+}
+
 // The slip is printed even if it can't be saved, so that the count isn't lost.
 fn deliver(closeout: Closeout, folder: Path) -> u8 {
-  claim (result == 0) == (save_slip returned _)
+  claim (result == 0) == (save returned _)
   claim if result != 0 { io.report called }
 
   // What's saved and what's printed are both this closeout's slip.
   claim before slip.text(worded, _) { worded == closeout }
-  claim before save_slip(_, _, saved) { last slip.text returned text and saved == text }
+  claim before save(paper, _, _, saved) {
+    paper is :slip and last slip.text returned text and saved == text
+  }
+
   claim any slip.text(_, _) returned text { Console.print(text) called }
 
-  // The slip names its time zone, so UTC misleads nobody.
-  local = zone.local(system.time_zone()) catch _ { zone.Zone.new_utc() }
-  now = Clock.now()
-  text = slip.text(closeout, local.format("%Y-%m-%d %H:%M %Z", now))
-  path = save_slip(folder, local.format("%Y-%m-%d", now), text) catch e {
+  (date, closed_at) = local_now()
+  text = slip.text(closeout, closed_at)
+  path = save(:slip, folder, date, text) catch e {
     Console.print(text)
     return io.report(1, "closeout: the slip wasn't saved, so copy it from above: {e}")
   }
@@ -84,7 +120,7 @@ fn deliver(closeout: Closeout, folder: Path) -> u8 {
 }
 
 fn main() -> u8 {
-  claim if result == 0 { save_slip returned _ or cli.report called }
+  claim if result == 0 { save(paper: :slip) returned _ or cli.report called }
   claim before deliver(closeout, _) {
     last Form.accepted returned accepted and accepted == closeout
   }
@@ -99,7 +135,7 @@ fn main() -> u8 {
   }
 
   var form = Form.new()
-  ending = run_on_screen(edit form) catch e {
+  ending = run_on_screen(edit form, folder) catch e {
     return io.report(1, "closeout: can't use the terminal: {e}")
   }
 

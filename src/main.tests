@@ -1,7 +1,8 @@
 // These tests run the real main on a simulated machine, with a terminal of its own.
 import extra/tui
 import server/scenarios {
-  HostProcess, becomes_true, main_host, power_loss, read_file, start_command, write_file,
+  HostProcess, becomes_true, main_host, move_clock, power_loss, read_file, set_disk_fault,
+  start_command, write_file,
 }
 
 fn with_machine(scene: fn()) {
@@ -165,5 +166,214 @@ test "it says so if there's no terminal" with scenarios {
   with_machine(() => {
     app = start_command("")
     expect app.wait_for_exit(1s) == 1 and app.stderr().contains("can't use the terminal")
+  })
+}
+
+// Closeouts that are left unfinished. What's said of a record is read from standard error, since a
+// simulated terminal doesn't hold a logged line back until the form has gone, as a real one does.
+
+const back = "\x1b[Z"
+const first_record = "unfinished-2027-01-06.txt"
+const second_record = "unfinished-2027-01-06-2.txt"
+
+const short_day_record = """
+  UNFINISHED CLOSEOUT
+  2027-01-06 21:30 UTC
+
+  Opening cash   $150.00
+  Cash sales      $15.00
+  Payouts          $0.00
+  Expected cash  $165.00
+  Counted        $155.00
+
+  The drawer is $10.00 short.
+
+  """
+
+// Starts in an empty folder, at 21:30 UTC on 2027-01-06.
+fn at_closing_time(scene: fn(), settings: [Str] = []) {
+  scenarios.run(main, autostart: false, settings: settings, () => {
+    move_clock(Moment.from_seconds(1_799_271_000) - Clock.now())
+    scene()
+  })
+}
+
+// A simulated machine begins with a folder named data.
+fn files(folder: Path = ".") -> List<Text> {
+  main_host().run_function(() => io.list_names(folder)).filter(name => name != "data")
+}
+
+// Enters README.md's example, which three $5 notes leave short, and stops at the reveal question.
+fn entered(fives: Int = 3, arguments: Str = "") -> HostProcess {
+  app = start_command(arguments, has_terminal: true)
+  press(app, "", "Drawer closeout")
+  press(app, "150\t\r\r7\r\r{fives}\t\t5\r10\r\t", "Reveal the expected cash?")
+  app
+}
+
+fn revealed(fives: Int = 3, arguments: Str = "") -> HostProcess {
+  app = entered(fives, arguments)
+  press(app, "y", "$165.00")
+  app
+}
+
+// test/run.stet closes a real terminal.
+table Exit | code: Int {
+  quit     | 1
+  ctrl_c   | 130
+  term     | 143
+  hangup   | 129
+}
+
+fn leave(app: HostProcess, exit: Exit) {
+  match exit {
+    :quit => app.type_text("qy")
+    :ctrl_c => app.type_text("\x03\x03")
+    :term => app.signal(:term)
+    :hangup => app.signal(:hup)
+  }
+}
+
+fn check_exit(app: HostProcess, exit: Exit) {
+  leave(app, exit)
+  expect app.wait_for_exit(1m) == exit.code and screen(app).contains("no slip was written")
+}
+
+test "every way out of every step leaves a record, once the expected cash has been shown"
+    with scenarios {
+  at_closing_time(() => {
+    app = revealed()
+    press(app, each("", "\t", back, back.repeat(2), back.repeat(3), back.repeat(4)), "")
+    check_exit(app, each(Exit.all))
+    expect files() == [first_record] and read_file(first_record) == short_day_record
+    expect app.stderr().contains("a record was saved as ./{first_record}")
+  })
+}
+
+test "so does a way out of a dialog, and a payout that's waiting for its reason is left out"
+    with scenarios {
+  at_closing_time(() => {
+    app = revealed()
+    (keys, question) = each(("q", "Quit without"), (back.repeat(2) + "10\rice", "$10.00 for?"))
+    press(app, keys, question)
+    check_exit(app, each(Exit.ctrl_c, Exit.term, Exit.hangup))
+    expect files() == [first_record] and read_file(first_record) == short_day_record
+  })
+}
+
+test "the record is for the entries at the end, without what was only typed" with scenarios {
+  at_closing_time(() => {
+    app = revealed()
+    press(app, back.repeat(3) + "\r\r\r\r5\r9", "9_")
+    check_exit(app, each(Exit.all))
+    expect holds(first_record, "Counted        $165.00\n\nThe drawer is balanced.\n")
+    expect holds(
+      first_record,
+      "Entries changed after the expected cash was shown. At first: $10.00 short.",
+    )
+  })
+}
+
+test "a second record gets the next number" with scenarios {
+  at_closing_time(() => {
+    check_exit(revealed(), :term)
+    app = revealed()
+    check_exit(app, :hangup)
+    expect files() == [second_record, first_record] and app.stderr().contains(second_record)
+    for name in files() { expect read_file(name) == short_day_record }
+  })
+}
+
+test "registers that are left at the same time each get a record" with scenarios {
+  at_closing_time(() => {
+    write_file("shared/{first_record}", "this morning")
+    apps = [revealed(3, "shared"), revealed(4, "shared")]
+    for app in apps { leave(app, :quit) }
+    for app in apps { expect app.wait_for_exit(1m) == 1 }
+
+    expect files("shared").size == 3 and read_file("shared/{first_record}") == "this morning"
+    for verdict in ["is $10.00 short", "is $5.00 short"] {
+      expect files("shared").count(name => holds("shared/{name}", verdict)) == 1
+    }
+  })
+}
+
+test "a record has the local date and time" with scenarios {
+  at_closing_time(settings: ["TZ=JST-9"], scene: () => {
+    check_exit(revealed(), :quit)
+    expect holds("unfinished-2027-01-07.txt", "2027-01-07 06:30 JST")
+  })
+}
+
+test "a run that ends before the reveal saves nothing, and shows no totals" with scenarios {
+  at_closing_time(() => {
+    app = entered()
+    exit = each(Exit.all)
+    if exit is :quit or each(true, false) { press(app, "n", "Paid by") }
+    check_exit(app, exit)
+    expect files() == [] and not app.terminal_output().contains("165")
+    expect screen(app).trim() == "closeout: no slip was written"
+    expect not app.stderr().contains("record")
+  })
+}
+
+test "a run that ends with w saves no record, even if the slip can't be saved" with scenarios {
+  at_closing_time(() => {
+    app = revealed()
+    is_full = each(false, true)
+    if is_full { set_disk_fault(:full) }
+    app.type_text("\tw")
+    expect app.wait_for_exit(1m) == if is_full { 1 } else { 0 }
+    expect files().size == if is_full { 0 } else { 1 }
+    expect not app.stderr().contains("record")
+  })
+}
+
+test "it says so if the folder has gone, and the exit code is the same" with scenarios {
+  at_closing_time(() => {
+    main_host().run_function(() => io.make_folders("gone"))
+    app = revealed(3, "gone")
+    main_host().run_function(() => io.remove("gone"))
+    check_exit(app, each(Exit.all))
+    expect app.stderr().contains("the record couldn't be saved") and files() == []
+  })
+}
+
+test "a Ctrl-C or a signal while the record is being saved doesn't lose it" with scenarios {
+  at_closing_time(() => {
+    app = revealed()
+    set_disk_fault(:slow(1s))
+    leave(app, :ctrl_c)
+    expect app.wait_for_exit(500ms) is none
+    exit = each(Exit.ctrl_c, Exit.term, Exit.hangup)
+    check_exit(app, exit)
+    expect files() == [first_record] and read_file(first_record) == short_day_record
+  })
+}
+
+test "whatever fails, the earlier record is kept, and a new one is whole or isn't there"
+    with scenarios {
+  at_closing_time(() => {
+    write_file(first_record, "this morning")
+    power_loss()
+    app = revealed()
+    simulate(() => {
+      leave(app, :quit)
+      _ = app.wait_for_exit(1m)
+    })
+
+    exit_code = app.wait_for_exit(1m)
+    says_saved = app.stderr().contains("a record was saved as ./{second_record}")
+    if exit_code == 1 {
+      expect says_saved != app.stderr().contains("the record couldn't be saved")
+    }
+
+    power_loss()
+    expect read_file(first_record) == "this morning"
+    if read_file(second_record) is some(saved) {
+      expect saved.starts_with("UNFINISHED CLOSEOUT") and saved.ends_with("$10.00 short.\n")
+    } else {
+      expect not says_saved
+    }
   })
 }

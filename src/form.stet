@@ -82,7 +82,7 @@ pub fn Form.new() -> Form {
 }
 
 // Whether the expected cash has ever been shown.
-pub spec fn Form.has_revealed(self) -> Bool { @first_day is not none }
+pub fn Form.has_revealed(self) -> Bool { @first_day is not none }
 
 // Tomorrow starts as today did, unless the cashier says otherwise.
 pub fn Form.target(self) -> Amount { @chosen_target else @day.opening }

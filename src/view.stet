@@ -214,6 +214,10 @@ fn reveal_dialog(edit form: Form) {
 fn quit_dialog(edit form: Form) {
   ui.dialog("quit", "Quit without a slip?", () => {
     ui.text("Everything that you've entered will be lost.")
+    if form.has_revealed() {
+      ui.text("A record will be kept, since the expected cash was shown.")
+    }
+
     ui.label("")
     if ui.is_pressed(:char('y'), help: "quit") { ui.quit() }
     if is_declined("go on") { form.go_on() }

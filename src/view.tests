@@ -234,6 +234,16 @@ test "a blank form quits at once, and one with entries asks first" {
   expect not register.session.has_quit() and register.form.day.sales.size == 3
 }
 
+test "the question about quitting speaks of a record after the reveal, and only then" {
+  quit = each("q", "\x03")
+  for keys in [to_result, to_result + "\t", to_result + back.repeat(4)] {
+    expect after(keys + quit).screen.contains("A record will be kept")
+  }
+
+  screen = after(short_day + each("", "\tn") + quit).screen
+  expect screen.contains("Quit without a slip?") and not screen.contains("record")
+}
+
 test "Ctrl-C asks first from a dialog too" {
   register = after(to_payouts + "5\rmi\x03")
   expect not register.session.has_quit() and register.screen.contains("Quit without a slip?")

@@ -24,7 +24,7 @@ data Options {
 Options is cli.Cli { folder as "FOLDER" }
 
 // The one call that writes refuses a name that's taken, so no file is ever replaced.
-claim never uses files except [io.save_new, io.stat, system.time_zone]
+claim never uses files except [io.save_new, io.exists, io.stat, system.time_zone]
 
 // How long the program has to finish after a signal such as SIGTERM.
 const time_to_stop = 5s
@@ -94,21 +94,34 @@ fn keep_record(balance: Balance, folder: Path) {
   Log.line("closeout: a record was saved as {path.display()}")
 }
 
+// The name of that date's first record, if the folder holds it.
+fn find_record(folder: Path, date: Str) -> Text? {
+  name = file_name(:unfinished, date, 1)
+
+  // This mustn't cost the cashier the slip.
+  is_there = io.exists("{folder}/{name}") catch e {
+    Log.line("closeout: can't tell whether a closeout was left unfinished today: {e}")
+    return none
+  }
+
+  if is_there { name } else { none }
+}
+
 // The slip is printed even if it can't be saved, so that the count isn't lost.
 fn deliver(closeout: Closeout, folder: Path) -> u8 {
   claim (result == 0) == (save returned _)
   claim if result != 0 { io.report called }
 
   // What's saved and what's printed are both this closeout's slip.
-  claim before slip.text(worded, _) { worded == closeout }
+  claim before slip.text(worded, _, _) { worded == closeout }
   claim before save(paper, _, _, saved) {
     paper is :slip and last slip.text returned text and saved == text
   }
 
-  claim any slip.text(_, _) returned text { Console.print(text) called }
+  claim any slip.text(_, _, _) returned text { Console.print(text) called }
 
   (date, closed_at) = local_now()
-  text = slip.text(closeout, closed_at)
+  text = slip.text(closeout, closed_at, find_record(folder, date))
   path = save(:slip, folder, date, text) catch e {
     Console.print(text)
     return io.report(1, "closeout: the slip wasn't saved, so copy it from above: {e}")

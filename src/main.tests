@@ -377,3 +377,107 @@ test "whatever fails, the earlier record is kept, and a new one is whole or isn'
     }
   })
 }
+
+const first_slip = "slip-2027-01-06.txt"
+const record_line = "Another closeout was left unfinished today: see unfinished-2027-01-06.txt."
+
+fn write_slip(app: HostProcess) {
+  press(app, "\tw", "Saved as")
+  expect app.wait_for_exit(1s) == 0
+}
+
+test "the next slip names the record, which the form shows nothing of" with scenarios {
+  at_closing_time(() => {
+    check_exit(revealed(), :quit)
+    app = entered(5)
+    expect not ["155.00", "short", "nfinished"].any(text => app.terminal_output().contains(text))
+    press(app, "y", "The drawer is balanced.")
+    write_slip(app)
+
+    expect files() == [first_slip, first_record] and read_file(first_record) == short_day_record
+    expect holds(first_slip, "The drawer is balanced.") and holds(first_slip, "Deposit $15.00,")
+    expect holds(first_slip, "\n\n{record_line}\n\nCounted by")
+    expect screen(app).lines().has(record_line)
+  })
+}
+
+test "every slip in a shared folder names the first record, and has its own number" with scenarios {
+  at_closing_time(() => {
+    write_file("shared/readme", "")
+    apps = [revealed(3, "shared"), revealed(5, "shared")]
+    for _ in 0..2 { check_exit(revealed(3, "shared"), :quit) }
+    for app in apps { write_slip(app) }
+    for name in [first_slip, "slip-2027-01-06-2.txt"] { expect holds("shared/{name}", record_line) }
+  })
+}
+
+test "a slip is as it always was, unless its folder has the first record of its date"
+    with scenarios {
+  at_closing_time(() => {
+    other = each("unfinished-2027-01-05.txt", second_record, "elsewhere/{first_record}")
+    write_file(other, short_day_record)
+    app = revealed()
+    press(app, "qn", "The drawer is $10.00 short.")
+    write_slip(app)
+
+    expect files().size == 2 and read_file(first_slip) == """
+      CASH DRAWER CLOSEOUT
+      2027-01-06 21:30 UTC
+
+      Deposit $5.00, and keep $150.00 as starting change.
+
+                   Count     Keep  Remove  Deposit
+      $20 notes        7        7       0    $0.00
+      $5 notes         3        2       1    $5.00
+      Total      $155.00  $150.00            $5.00
+
+      Opening cash   $150.00
+      Cash sales      $15.00
+      Payouts          $0.00
+      Expected cash  $165.00
+      Counted        $155.00
+
+      The drawer is $10.00 short.
+      Any one of these would explain it to the cent:
+      - A card sale of $10.00 may have been rung up as cash (no. 2).
+      - Recount the $5 notes: there may be 5, not 3.
+      - Recount the $10 notes: there may be 1, not 0.
+      - Recount the rolls of halves: there may be 1, not 0.
+      - Recount the rolls of quarters: there may be 1, not 0.
+
+      Counted by ____________________   Checked by ____________________
+
+      """
+  })
+}
+
+test "a slip that's written after midnight doesn't name the day before's record" with scenarios {
+  at_closing_time(() => {
+    check_exit(revealed(), :quit)
+    app = revealed(5)
+    move_clock(3h)
+    write_slip(app)
+    expect read_file("slip-2027-01-07.txt") is some(saved) and not saved.contains("unfinished")
+  })
+}
+
+test "a slip that's only printed names the record too" with scenarios {
+  at_closing_time(() => {
+    check_exit(revealed(), :quit)
+    app = revealed(5)
+    set_disk_fault(:full)
+    press(app, "\tw", "the slip wasn't saved")
+    expect app.wait_for_exit(1s) == 1 and screen(app).lines().has(record_line)
+  })
+}
+
+test "if the record can't be looked for, it says so, and still writes the slip" with scenarios {
+  at_closing_time(() => {
+    write_file(first_record, short_day_record)
+    app = revealed()
+    main_host().edit_disk(disk => disk.denied.push(first_record))
+    write_slip(app)
+    expect app.stderr().contains("can't tell whether a closeout was left unfinished today")
+    expect holds(first_slip, "Deposit $5.00,")
+  })
+}

@@ -8,7 +8,10 @@ import ./closeout { Closeout }
 import ./money { dollars }
 import ./split { Split }
 
-pub fn text(closeout: Closeout, closed_at: Str) -> Text { page(sections(closeout, closed_at)) }
+// `record_name` is the day's first record of an unfinished closeout, if there is one.
+pub fn text(closeout: Closeout, closed_at: Str, record_name: Text? = none) -> Text {
+  page(sections(closeout, closed_at, record_name))
+}
 
 // Puts a blank line between the parts that have any lines.
 pub fn page(parts: [List<Text>]) -> Text {
@@ -16,7 +19,7 @@ pub fn page(parts: [List<Text>]) -> Text {
   filled.map(lines => lines.join("\n")).join("\n\n") + "\n"
 }
 
-fn sections(closeout: Closeout, closed_at: Str) -> List<List<Text>> {
+fn sections(closeout: Closeout, closed_at: Str, record_name: Text?) -> List<List<Text>> {
   claim result.has(instructions(closeout.split)) and result.has(split_table(closeout.split))
 
   // Whoever checks the slip learns of the difference, and of any change to the entries.
@@ -32,6 +35,7 @@ fn sections(closeout: Closeout, closed_at: Str) -> List<List<Text>> {
     amounts(closeout.balance),
     outcome(closeout),
     payouts(closeout),
+    unfinished(record_name),
     ["Counted by ____________________   Checked by ____________________"],
   ]
 }
@@ -137,6 +141,11 @@ fn payouts(closeout: Closeout) -> List<Text> {
   }
 
   lines
+}
+
+fn unfinished(record_name: Text?) -> List<Text> {
+  name = record_name else return []
+  ["Another closeout was left unfinished today: see {name}."]
 }
 
 // Lines up a column of titles and the columns of numbers after it.

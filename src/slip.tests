@@ -42,6 +42,18 @@ test "the slip has the deposit, the totals, the causes and the payouts" {
     """
 }
 
+test "a record is named by itself above the signatures, and changes nothing else" (
+  sketch: Sketch,
+  blunder: Blunder,
+) {
+  (day, _) = sketch.with_blunder(blunder)
+  closeout = Closeout.new(day, day, 0)
+  expect text(closeout, "today", "left.txt") == text(closeout, "today").replace(
+    "\n\nCounted by",
+    "\n\nAnother closeout was left unfinished today: see left.txt.\n\nCounted by",
+  )
+}
+
 test "it says which roll to open, and counts its coins as loose" {
   split = Split.choose(Tally.of([(:twenty, 8), (:quarter_roll, 2)]), 155)
   expect instructions(split) + split_table(split) == [

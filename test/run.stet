@@ -1,10 +1,13 @@
 // Closes out an ordinary day and a huge one in the built program, PROGRAM, on a terminal of its
-// own.
+// own, and leaves others unfinished.
 import exec
+import io
 import net
 import settings
 import tasks
 import extra/tui
+
+const leave_full_screen = "\x1b[?1049l"
 
 // Plays the program's output on `screen`, which is a terminal emulator, until that shows `text`.
 fn wait_for(terminal: net.Conn, edit screen: tui.Pane, text: Str) {
@@ -14,12 +17,15 @@ fn wait_for(terminal: net.Conn, edit screen: tui.Pane, text: Str) {
   }
 }
 
-// Types each step's keys, and waits for its text. The last step has to end the program.
-fn close_out(steps: [(Text, Text)]) {
+type Register { child: exec.Child, terminal: net.ConnId }
+
+// Starts the program, and then types each step's keys and waits for its text.
+fn Register.after(steps: [(Text, Text)]) -> Register {
   program = settings.program("PROGRAM") else panic("PROGRAM isn't set")
   options = exec.Start {
     input: :terminal,
     output: :terminal,
+    error: :terminal,
     rows: 24,
     columns: 80,
     input_permit: exec.any_input(),
@@ -34,9 +40,42 @@ fn close_out(steps: [(Text, Text)]) {
     wait_for(terminal, edit screen, text)
   }
 
+  Register { child, terminal }
+}
+
+// Returns the rest of the output.
+fn Register.finish(self, wanted: exec.StopResult) -> Text {
   // Read to the end, since it can't end while the terminal's buffer is full.
-  while tasks.limit_waits(30s, () => terminal.next()) is not none {}
-  if not exec.wait_for_end(child) is :exited(0) { panic("it didn't end cleanly") }
+  var rest = List<u8>()
+  while tasks.limit_waits(30s, () => @terminal.next()) is some(output) { rest.extend(output) }
+  if exec.wait_for_end(@child) != wanted { panic("it didn't end as it should") }
+  rest.utf8_lossy()
+}
+
+// The last step has to end the program.
+fn close_out(steps: [(Text, Text)]) { _ = Register.after(steps).finish(:exited(0)) }
+
+// This reads the output and not the screen, which a development build's warnings can scroll.
+fn terminate(steps: [(Text, Text)]) {
+  register = Register.after(steps)
+  _ = Exec.signal(register.child, :term, false)
+  output = register.finish(:killed(15))
+  (_, some(shown)) = output.cut_text(leave_full_screen) else panic("the form stayed: {output}")
+  for text in ["a record was saved as ./unfinished-", "no slip was written"] {
+    if not shown.contains(text) { panic("it didn't show {text}, but {shown}") }
+  }
+}
+
+fn close_terminal(steps: [(Text, Text)]) {
+  register = Register.after(steps)
+  Net.close(register.terminal)
+  if exec.wait_for_end(register.child) != :killed(1) { panic("it didn't end by the hangup") }
+}
+
+fn check_records(text: Str, wanted: Int) {
+  names = io.list_names(".").filter(name => name.starts_with("unfinished-"))
+  found = names.count(name => io.read_text("./{name}").contains(text))
+  if found != wanted { panic("{found} records say {text}, and not {wanted}") }
 }
 
 fn main() {
@@ -46,14 +85,22 @@ fn main() {
     ("\tw", "Saved as ./slip-"),
   ])
 
+  short_day: List<(Text, Text)> = [("150\t\r\r7\r\r3\t\t5\r10\r\ty", "$10.00 short")]
+  terminate(short_day)
+  close_terminal(short_day)
+  check_records("Expected cash  $165.00\nCounted        $155.00\n\nThe drawer is $10.00 short.", 2)
+
   // This has the largest count of every piece, a target that takes most of them, and 100,000 sales
   // that each explain the difference.
   sales = "2424.10 cash\r".repeat(100_000)
-  close_out([
+  huge_day: List<(Text, Text)> = [
     ("2181.69\r242000000.01\r" + "999999\r".repeat(19) + "\t", "Paid by"),
     ("\x1b[200~{sales}\x1b[201~", "Added 100"),
     ("\ty", "A card sale of $2,424.10 may have been rung up as cash"),
-    ("\t", "Deposit $409,757.58, and keep $242,000,000.01"),
-    ("w", "Saved as ./slip-"),
-  ])
+  ]
+  close_out(
+    huge_day + [("\t", "Deposit $409,757.58, and keep $242,000,000.01"), ("w", "Saved as ./slip-")]
+  )
+  terminate(huge_day)
+  check_records("The drawer is $2,424.10 short.", 1)
 }

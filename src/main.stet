@@ -26,6 +26,9 @@ Options is cli.Cli { folder as "FOLDER" }
 // The one call that writes refuses a name that's taken, so no file is ever replaced.
 claim never uses files except [io.save_new, io.exists, io.stat, system.time_zone]
 
+// Nothing is saved but the slip and the record.
+claim never uses io.save_new except [deliver, run_form]
+
 // How long the program has to finish after a signal such as SIGTERM.
 const time_to_stop = 5s
 
@@ -43,6 +46,11 @@ fn run_on_screen(edit form: Form, folder: Path) -> ui.Ending {
 // The record is saved before the terminal is put back, since after that one more Ctrl-C would kill
 // the program. What's logged here is shown once it's back.
 fn run_form(edit form: Form, folder: Path) -> ui.Ending {
+  // However the form ends, it's recorded exactly if it was left after the reveal and without a w.
+  claim (keep_record called) == (form.has_revealed() and form.accepted() is none)
+  claim before keep_record(balance, _) { last Form.unfinished returned left and left == balance }
+  claim never uses io.save_new except [keep_record]
+
   // A paste has to arrive whole, since it's taken or refused whole.
   options = ui.Options { uses_mouse: false, uses_alt: false, max_paste_bytes: Size.largest() }
   ending = ui.run(edit form, options, (edit draft, edit provider) => with ui.View = edit provider {
@@ -86,6 +94,13 @@ fn save(paper: Paper, folder: Path, date: Str, text: Str) -> Path {
 }
 
 fn keep_record(balance: Balance, folder: Path) {
+  // It always tries to save this balance's record, and always says something afterward.
+  claim save.calls.size == 1 and Log.line called
+  claim before record.text(worded, _) { worded == balance }
+  claim before save(paper, _, _, saved) {
+    paper is :unfinished and last record.text returned text and saved == text
+  }
+
   (date, left_at) = local_now()
   path = save(:unfinished, folder, date, record.text(balance, left_at)) catch e {
     return Log.line("closeout: the record couldn't be saved: {e}")
@@ -96,6 +111,8 @@ fn keep_record(balance: Balance, folder: Path) {
 
 // The name of that date's first record, if the folder holds it.
 fn find_record(folder: Path, date: Str) -> Text? {
+  claim (result is not none) == (io.exists returned true)
+
   name = file_name(:unfinished, date, 1)
 
   // This mustn't cost the cashier the slip.
@@ -113,7 +130,10 @@ fn deliver(closeout: Closeout, folder: Path) -> u8 {
   claim if result != 0 { io.report called }
 
   // What's saved and what's printed are both this closeout's slip.
-  claim before slip.text(worded, _, _) { worded == closeout }
+  claim before slip.text(worded, _, named) {
+    worded == closeout and last find_record returned found and named == found
+  }
+
   claim before save(paper, _, _, saved) {
     paper is :slip and last slip.text returned text and saved == text
   }

@@ -28,6 +28,11 @@ fn sections(closeout: Closeout, closed_at: Str, record_name: Text?) -> List<List
     result.any(lines => lines.has(warning))
   }
 
+  // They learn of an unfinished closeout too, just above where they sign.
+  claim if record_name is some(name) {
+    result[result.size - 2] == ["Another closeout was left unfinished today: see {name}."]
+  }
+
   [
     ["CASH DRAWER CLOSEOUT", closed_at],
     instructions(closeout.split),

@@ -3,6 +3,7 @@
 ## Open questions
 - **Should a record be kept from the next cashier?** It has the expected cash, as a slip does, so whoever can open the folder can read it before a second try. Rule 1 is taken to be about what the current run shows and writes.
 - **Who is told if the terminal is closed and the record can't be saved either?** The message goes to standard error, so nobody sees it unless that was sent somewhere else.
+- **Should a slip that's never saved leave a record?** The ticket says that `w` saves none. So a signal or a closed terminal in the moment between `w` and the save leaves neither.
 
 ## Rules that must always hold
 1. I can't see the expected cash, or the difference, until I've entered the count, the payouts and the sales. Nothing on the screen or in a file gives it away before the reveal.
@@ -28,7 +29,7 @@
 - A slip or a record is named for the local date when it's written, with -2, -3 and so on if that name is taken. Each has its own numbers. A slip that can't be saved is still printed.
 - A record is saved only by a run that ends after the reveal and without `w`. It has its heading, the date and time, the five amounts, the difference and any warning about changed entries, worded as on a slip, and nothing else.
 - A record is for the entries as they stand at the end, even if their result was never shown. What was typed but not entered is left out, such as a payout that's waiting for its reason.
-- A slip names the first record of its own date, if its folder has anything of that name. The form shows nothing from a record.
+- A slip names the first record of its own date, if its folder has anything of that name. If the program can't tell, it says so, and writes the slip without the line. The form shows nothing from a record.
 - Unfinished entries aren't brought back, and a folder that can't be written to is reported when saving.
 - Quitting asks first if anything has been entered, and after the reveal it says that a record will be kept. A second Ctrl-C or a signal doesn't ask.
 - The exit code is 0 if a slip was saved, 2 for a wrong command line, 130 after a Ctrl-C that ends the program, and otherwise 1. A signal ends the program by that signal. Whether a record was saved changes neither.

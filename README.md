@@ -21,6 +21,19 @@ Tab goes to the next step, Shift-Tab goes back, and `q` quits. To correct an ent
 
 To try it, type `150` Tab, Enter Enter `7` Enter Enter `3` Tab, Tab, `5` Enter `10` Enter Tab `y`. The drawer is $10.00 short, and the first suggestion is that the $10.00 sale was really paid by card. Tab and `w` then write a slip that deposits $5.00.
 
+## A closeout that's left unfinished
+Once the expected cash has been shown, leaving by `q`, a second Ctrl-C, SIGTERM or a closed terminal saves a record in the slip's folder, as unfinished-2027-01-06.txt. Later ones that day get -2, -3 and so on. It has the five amounts and the difference for the entries as they then stand, and says if they were changed after the reveal. The program says where it was saved, or that it couldn't be.
+
+While the folder holds the day's first record, each slip of that date has this line above the signatures. So registers that share a folder all get it, whichever of them was left.
+
+    Another closeout was left unfinished today: see unfinished-2027-01-06.txt.
+
+This can't catch everything:
+- **A forced kill or a power loss** leaves no record. SIGTERM or a closed terminal becomes a forced kill if the program can't finish in 5 seconds, as when the disk or the terminal has hung.
+- **A second try in another folder, or after midnight,** gets a slip without the line. So does one whose slip is written while the first try is still open.
+- **A deleted record** is gone, and if it was the day's first, later slips don't have the line.
+- **After `w` there's no record,** even if the slip can't be saved, or a signal stops the program while it's saving.
+
 ## What's proved
 Each of these holds for every input, and says where its proof stops.
 
@@ -31,7 +44,9 @@ Each of these holds for every input, and says where its proof stops.
 - **The reveal.** The form holds no result during the steps that take entries, and has none until the sales step has been left with a `y`. The compiler also keeps the view from calling the functions that add up the expected cash. The view can still read the entries, so that it doesn't add them up itself is only tested.
 - **A result is never stale.** Its causes are those of the current entries, and its starting change is for the current count and target. It has a first difference exactly when the entries differ from those that were first revealed, and that's the difference of those first entries.
 - **The slip.** Its sections include the deposit table, the difference, and a warning whenever there's a first difference. Their wording, and joining them into one text, are only tested. The text that's saved and printed is the slip of the result that was accepted.
-- **Saving.** The program writes files only through a call that refuses an existing file. A closeout ends in success only if that call succeeded, and reports an error if it didn't. That call is the library's, and on a disk with neither hard links nor an exclusive rename, two registers that save at the same instant could get past it.
+- **The record.** When the form returns, the program tries to save a record exactly if the expected cash was revealed and no slip was asked for, and then logs a line. The record is for the entries as they stand, and its sections include the difference, and a warning whenever they differ from those that were first revealed. That each way of leaving makes the form return, the record's name and wording, and what the logged line says are only tested.
+- **The line about a record.** If the program finds a record, the slip's section before the last is the line that names it. That it looks for the right name in the right folder is only tested.
+- **Saving.** The program writes slips and records, and nothing else, only through a call that refuses an existing file. A closeout ends in success only if that call succeeded, and reports an error if it didn't. That call is the library's, and on a disk with neither hard links nor an exclusive rename, two registers that save at the same instant could get past it.
 
 ## What's only tested
 The tests read the program's words as a cashier would, with arithmetic of their own (src/cashier.tests).
@@ -41,7 +56,9 @@ The tests read the program's words as a cashier would, with arithmetic of their 
 - **Doing what the slip or the deposit step says** uses up the drawer and comes to the totals that it gives, on drawn drawers.
 - The slip and the result step give the right expected cash, difference and first difference, on drawn days.
 - A roll is opened only when it's needed, and ties go as NOTES.md says, compared with trying everything on small drawers. That the change is a useful mix has only examples.
-- A kill, a power loss or a failing disk leaves an earlier slip alone, and the new one whole or absent. Registers that close at once each get a slip.
+- **Each way of leaving saves the record,** from every step and dialog, and even if another Ctrl-C or a signal comes while it's being saved. Before the reveal, none saves anything. SIGTERM and a closed terminal are tried in the built program too.
+- The record gives the right amounts in the slip's words, on drawn days.
+- A kill, a power loss or a failing disk leaves an earlier slip or record alone, and the new one whole or absent. Registers that close or are left at once each get their own.
 - The keys, and the reading of typed and pasted amounts. Every character is tried in every sort of field, and none may be skipped. Going on after Ctrl-C has to change nothing.
 
 Overflow and indexes are checked at run time, and the proofs say nothing of a call that such a check stops. The largest counts, with 100,000 sales, are tested in the built program.

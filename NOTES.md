@@ -1,9 +1,7 @@
 # Notes
 
 ## Open questions
-- **Should a record be kept from the next cashier?** It has the expected cash, as a slip does, so whoever can open the folder can read it before a second try. Rule 1 is taken to be about what the current run shows and writes.
-- **Who is told if the terminal is closed and the record can't be saved either?** The message goes to standard error, so nobody sees it unless that was sent somewhere else.
-- **Should a slip that's never saved leave a record?** The ticket says that `w` saves none. So a signal or a closed terminal in the moment between `w` and the save leaves neither.
+- **Should the rest of the starting change favor spare notes when there's something to buy?** It's the usual mix, as the ticket asks. So it can keep coins that the plan doesn't need, where a note in their place would have paid for more of the order.
 
 ## Rules that must always hold
 1. I can't see the expected cash, or the difference, until I've entered the count, the payouts and the sales. Nothing on the screen or in a file gives it away before the reveal.
@@ -12,6 +10,8 @@
 4. If I mend the mistake that a suggestion names, the drawer balances to the cent.
 5. No slip or record ever replaces an earlier file, and I'm told if it wasn't saved.
 6. Once the expected cash has been shown, ending by `q`, a second Ctrl-C, SIGTERM or a closed terminal leaves a record, or tells me that it couldn't.
+7. A change order gets exactly the value that it gives, and gives only kept notes that the plan doesn't need.
+8. No plan changes the amount that's kept or deposited, so the starting change is still exact whenever the drawer allows it.
 
 ## Other rules
 - The form counts US notes, coins and standard rolls.
@@ -22,6 +22,11 @@
 - A sort that was counted as 0 gets a suggestion of one piece only. A recount just over 999,999 may be suggested, though it can't be entered.
 - Entries that are alike share one suggestion, which lists the first five by number.
 - The starting change aims for 16% in $10 notes, 28% each in $5 and $1 notes, and the rest in quarters, dimes, nickels and pennies. Other pieces may fill in when the drawer is low on those, even if the usual ones would make the target.
+- A plan chooses only among the ways to keep the same amount with the same rolls opened. Each line, in order, gets as much of its count as it can without taking from an earlier one's. The rest of the amount aims for the usual shares. If the usual mix meets the whole plan already, it stays as it is.
+- A plan's names are spelled as on the slip, in lower case, after exactly one space. A count may have leading zeros, and the file may begin with a byte-order mark. Line numbers count blank lines, and only the first wrong line is reported.
+- A plan that's a folder, or a link that leads nowhere or out of the slip's folder, is refused as one that can't be read.
+- A change order buys what the plan still lacks, in the plan's order, as far as the spare notes can pay. It gives the smallest total of them that's enough, with the largest notes on a tie, and the excess comes back in $1 notes and at most one roll of pennies. Coins are never spare, not even $1 coins.
+- The counts in a change order, and in the lines about what's still missing, have commas, as the deposit table's do.
 - A roll is opened only if leaving it sealed would miss the target by more, with the other rolls as the slip has them. If different rolls would do, the larger coins stay sealed, so it needn't be the fewest rolls. Kept and removed then add up to the count in coins, and the slip says which rolls to open.
 - If the target can't be hit, the nearest possible amount is kept, and the slip says by how much it misses. A tie goes to the amount that leaves a roll sealed, and otherwise to the lower.
 - Entries may be corrected after the reveal. The slip then says so, and gives the first difference too.
@@ -29,6 +34,8 @@
 - A slip or a record is named for the local date when it's written, with -2, -3 and so on if that name is taken. Each has its own numbers. A slip that can't be saved is still printed.
 - A record is saved only by a run that ends after the reveal and without `w`. It has its heading, the date and time, the five amounts, the difference and any warning about changed entries, worded as on a slip, and nothing else.
 - A record is for the entries as they stand at the end, even if their result was never shown. What was typed but not entered is left out, such as a payout that's waiting for its reason.
+- Anyone who can open the folder can read a record. Rule 1 is about what the current run shows and writes.
+- That a record couldn't be saved is said on standard error, even if the terminal has closed. A signal or a closed terminal between `w` and the save leaves neither a slip nor a record.
 - A slip names the first record of its own date, if its folder has anything of that name. If the program can't tell, it says so, and writes the slip without the line. The form shows nothing from a record.
 - Unfinished entries aren't brought back, and a folder that can't be written to is reported when saving.
 - Quitting asks first if anything has been entered, and after the reveal it says that a record will be kept. A second Ctrl-C or a signal doesn't ask.

@@ -5,6 +5,7 @@ import ./closeout { Closeout }
 import ./day { Day, Payout, Sale, Tender }
 import ./money { Amount, dollars, read_amount }
 import ./pasting
+import ./plan { Plan }
 
 // This keeps totals far from overflowing.
 const max_count = 999_999
@@ -38,6 +39,7 @@ table Refusal     | message: Str {
 pub type Question = payout_reason(Amount) | reveal
 
 pub type Form {
+  pub readonly plan: Plan,
   pub readonly step: Step = :start,
   pub readonly row: Size = 0,
   // What's been typed on this row and not yet entered.
@@ -75,10 +77,10 @@ pub type Form {
     }
   }
 
-pub fn Form.new() -> Form {
-  claim result.step is :start and result.first_day is none
+pub fn Form.new(plan: Plan) -> Form {
+  claim result.step is :start and result.first_day is none and result.plan == plan
 
-  Form {}
+  Form { plan }
 }
 
 // Whether the expected cash has ever been shown.

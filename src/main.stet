@@ -1,7 +1,7 @@
 // closeout [FOLDER]
 //
 // Runs the closing form on the terminal, and then saves and prints its slip. A form that's left
-// after the reveal saves a record instead.
+// after the reveal saves a record instead. The folder may hold a plan for the starting change.
 import cli
 import io
 import screen_io { ScreenIo }
@@ -12,6 +12,7 @@ import extra/term_ui as ui
 import ./balance { Balance }
 import ./closeout { Closeout }
 import ./form { Form }
+import ./plan { BadLine, Plan }
 import ./record
 import ./slip
 import ./view
@@ -24,13 +25,24 @@ data Options {
 Options is cli.Cli { folder as "FOLDER" }
 
 // The one call that writes refuses a name that's taken, so no file is ever replaced.
-claim never uses files except [io.save_new, io.exists, io.stat, system.time_zone]
+claim never uses files except [io.save_new, io.exists, io.stat, io.read, system.time_zone]
 
 // Nothing is saved but the slip and the record.
 claim never uses io.save_new except [deliver, run_form]
 
 // How long the program has to finish after a signal such as SIGTERM.
 const time_to_stop = 5s
+
+fn read_plan(path: Path) -> Plan {
+  // A link that leads nowhere exists, so it isn't mistaken for having no plan.
+  if not io.exists(path) { return Plan {} }
+
+  // Reading a named pipe could wait forever.
+  if io.stat(path)?.kind != :file { fail io.error(path, :not_file) }
+
+  // A byte that isn't UTF-8 is in no name, so its line is refused like any other wrong one.
+  Plan.read(io.read(path).utf8_lossy())
+}
 
 // Takes over the terminal, runs the form until it ends, and then puts the terminal back.
 fn run_on_screen(edit form: Form, folder: Path) -> ui.Ending {
@@ -167,7 +179,16 @@ fn main() -> u8 {
     return io.report(1, "closeout: {folder.display()} isn't a folder")
   }
 
-  var form = Form.new()
+  plan_path: Path = "{folder}/change-plan.txt"
+  plan = read_plan(plan_path) catch e {
+    return match e {
+      BadLine(bad) =>
+        io.report(1, "closeout: line {bad.number} of {plan_path.display()} {bad.problem.message}")
+      io.Error(reason) => io.report(1, "closeout: the plan can't be read: {reason}")
+    }
+  }
+
+  var form = Form.new(plan)
   ending = run_on_screen(edit form, folder) catch e {
     return io.report(1, "closeout: can't use the terminal: {e}")
   }

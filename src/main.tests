@@ -1,4 +1,5 @@
 // These tests run the real main on a simulated machine, with a terminal of its own.
+import file_details
 import extra/tui
 import server/scenarios {
   HostProcess, becomes_true, main_host, move_clock, power_loss, read_file, set_disk_fault,
@@ -479,5 +480,58 @@ test "if the record can't be looked for, it says so, and still writes the slip" 
     write_slip(app)
     expect app.stderr().contains("can't tell whether a closeout was left unfinished today")
     expect holds(first_slip, "Deposit $5.00,")
+  })
+}
+
+// The change plan
+
+const plan_file = "change-plan.txt"
+
+fn check_refused(app: HostProcess, message: Str) {
+  expect app.wait_for_exit(1m) == 1 and app.stderr().contains(message)
+  expect app.stderr().contains(plan_file) and not app.terminal_output().contains("Drawer closeout")
+  expect files() == [plan_file]
+}
+
+test "a plan with a wrong line is refused before the form opens" with scenarios {
+  at_closing_time(() => {
+    line =
+      each("2 rolls of dimes", "0 dimes", "10000 dimes", "1,000 pennies", "dimes", "5 $1 notes")
+    write_file(plan_file, "40 $1 notes\n\n{line}\n")
+    check_refused(start_command("", has_terminal: true), "line 3 ")
+  })
+}
+
+test "so is one with a line that isn't UTF-8" with scenarios {
+  at_closing_time(() => {
+    write_file(plan_file, concat(["40 $1 notes\n5 dimes", [0xa0]]))
+    check_refused(start_command("", has_terminal: true), "line 2 ")
+  })
+}
+
+type Unreadable = denied | folder | broken_link
+
+test "a plan that's there but can't be read is refused" with scenarios {
+  at_closing_time(() => {
+    match each(Unreadable.all) {
+      :denied => {
+        write_file(plan_file, "40 $1 notes")
+        main_host().edit_disk(disk => disk.denied.push(plan_file))
+      }
+      :folder => main_host().run_function(() => io.make_folders(plan_file))
+      :broken_link => main_host().run_function(() => file_details.make_symlink("gone", plan_file))
+    }
+
+    check_refused(start_command("", has_terminal: true), "the plan can't be read")
+  })
+}
+
+test "the plan is the one in the slip's folder" with scenarios {
+  at_closing_time(() => {
+    write_file(plan_file, "wrong")
+    write_file("shared/{plan_file}", "20 $1 notes\n40 quarters\n")
+    app = start_command("shared", has_terminal: true)
+    press(app, "", "Change plan: $30.00")
+    check_exit(app, :term)
   })
 }

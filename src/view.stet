@@ -106,6 +106,7 @@ fn start_page(edit form: Form) {
     })
   })
 
+  if not form.plan.is_empty() { ui.label("Change plan: {dollars(form.plan.value())}") }
   ui.text("The expected cash stays hidden until the count, payouts and sales are in.", style: muted)
   field_keys(edit form)
 }

@@ -5,6 +5,7 @@ import ./cashier {
 }
 import ./day { Day, Payout, Sale }
 import ./money { Usd }
+import ./plan { Plan }
 
 const up = "\x1b[A"
 const down = "\x1b[B"
@@ -20,8 +21,8 @@ type Register {
   highlighted: Text = "",
 }
 
-fn Register.new() -> Register {
-  Register { form: Form.new(), session: ui.Session.new((80, 24)) }
+fn Register.new(plan: Str) -> Register {
+  Register { form: Form.new(Plan.read(plan)), session: ui.Session.new((80, 24)) }
 }
 
 fn Register.press(edit self, keys: Str) {
@@ -32,8 +33,8 @@ fn Register.press(edit self, keys: Str) {
   @highlighted = ui.highlighted_text(frame)
 }
 
-fn after(keys: Str) -> Register {
-  var register = Register.new()
+fn after(keys: Str, plan: Str = "") -> Register {
+  var register = Register.new(plan)
   register.press(keys)
   register
 }
@@ -48,6 +49,11 @@ test "tomorrow's target is the opening cash unless it's typed over" {
   register = after("150\r200\r")
   expect register.form.day.opening == 150 and register.form.target() == 200
   expect register.form.step == :count
+}
+
+test "the start step gives the plan's value, if there's a plan" {
+  expect after("", "40 $1 notes\n80 quarters").screen.contains("Change plan: $60.00")
+  expect not after("").screen.contains("plan")
 }
 
 test "the opening cash can't be skipped or negative, but can be nothing" {

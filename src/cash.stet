@@ -73,6 +73,17 @@ pub fn Tally.total(self) -> Usd {
   Piece.all.sum(piece => @value_of(piece))
 }
 
+// Whether this has at least as many of every piece as `part` has.
+pub fn Tally.covers(self, part: Tally) -> Bool {
+  claim result == is_within(part, self)
+
+  Piece.all.all(piece => part.get(piece) <= @get(piece))
+}
+
+pub spec fn is_within(part: Tally, whole: Tally) -> Bool {
+  every piece: Piece { part.get(piece) <= whole.get(piece) }
+}
+
 pub spec fn cents_in(tally: Tally) -> Int {
   Piece.all.sum(piece => tally.get(piece) * piece.value.units)
 }

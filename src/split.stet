@@ -1,7 +1,7 @@
 // Splits the counted drawer into tomorrow's starting change and the deposit.
 part proofs/split
 
-import ./cash { Coin, Piece, Tally, cents_in, coins_in, piece_count }
+import ./cash { Coin, Piece, Tally, cents_in, coins_in, is_within, piece_count }
 import ./money { Usd }
 import ./picking { Stack }
 

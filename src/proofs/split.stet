@@ -1,10 +1,6 @@
 // Terms and lemmas that carry the proof about picking over to a drawer with rolls in it.
 part of split
 
-spec fn is_within(part: Tally, whole: Tally) -> Bool {
-  every piece: Piece { part.get(piece) <= whole.get(piece) }
-}
-
 proof fn worth_is_cents_in(picks: [Int], tally: Tally, stacks: [Stack]) {
   require picks.size == piece_count and stacks.size == piece_count
   require every at in 0..piece_count {

@@ -52,6 +52,9 @@ pub table Coin | loose: Piece | roll: Piece   | per_roll: Size {
 
 claim every coin: Coin { coin.roll.value == coin.loose.value * coin.per_roll }
 
+// The coin that this is a loose one of.
+pub fn Piece.coin(self) -> Coin? { Coin.all.first_where(coin => coin.loose == self) }
+
 // How many there are of each piece.
 pub data Tally { counts: [Size; piece_count] = [0; piece_count] }
 
@@ -64,6 +67,20 @@ pub fn Tally.of(counts: [(Piece, Size)]) -> Tally {
 pub fn Tally.get(self, piece: Piece) -> Size { @counts[Int(piece)] }
 
 pub fn Tally.set(edit self, piece: Piece, count: Size) { @counts[Int(piece)] = count }
+
+// Like `get`, but a loose coin's count includes those in rolls.
+pub fn Tally.with_rolled(self, piece: Piece) -> Int {
+  coin = piece.coin() else return @get(piece)
+  @get(piece) + @get(coin.roll) * coin.per_roll
+}
+
+pub fn Tally.plus(self, more: Tally) -> Tally {
+  claim every piece: Piece { result.get(piece) == @get(piece) + more.get(piece) }
+
+  var sum = Tally {}
+  for at in 0..piece_count { sum.counts[at] = @counts[at] + more.counts[at] }
+  sum
+}
 
 pub fn Tally.value_of(self, piece: Piece) -> Usd { piece.value * @get(piece) }
 
@@ -92,6 +109,9 @@ pub spec fn cents_in(tally: Tally) -> Int {
 pub spec fn coins_in(tally: Tally, coin: Coin) -> Int {
   tally.get(coin.loose) + tally.get(coin.roll) * coin.per_roll
 }
+
+expect Tally.of([(:dime, 4), (:dime_roll, 2)]).with_rolled(:dime) == 104
+expect Tally.of([(:one, 4), (:dollar, 1), (:dollar_roll, 2)]).with_rolled(:one) == 4
 
 expect Tally {}.total() == 0
 expect Tally.of([(:twenty, 3), (:dime, 4), (:quarter_roll, 2)]).total() == 80.40

@@ -1,0 +1,80 @@
+// A slow model of the change plan, written from the owner's words. Like src/cashier.tests, it has
+// its own arithmetic and names, so it can't share the program's slips.
+import ./cash { Piece, Tally }
+import ./cashier { cents_of, piece_named, worth }
+import ./plan { Need }
+
+fn roll_of(piece: Piece) -> Piece? {
+  Piece.all.first_where(roll => worth(roll).0 == "rolls of {worth(piece).0}")
+}
+
+// How many of a note or coin there are, loose and rolled together.
+pub fn held(tally: Tally, piece: Piece) -> Int {
+  roll = roll_of(piece) else return tally.get(piece)
+  tally.get(piece) + tally.get(roll) * cents_of(roll) / cents_of(piece)
+}
+
+pub fn cents_held(tally: Tally) -> Int {
+  Piece.all.sum(piece => tally.get(piece) * cents_of(piece))
+}
+
+// How much of its count each line gets. Lists compare from the front, as a plan's lines do.
+pub fn served(tally: Tally, needs: [Need]) -> List<Int> {
+  needs.map(need => min(held(tally, need.piece), need.count))
+}
+
+// Every choice of pieces from the drawer.
+pub fn every_part(drawer: Tally) -> List<Tally> {
+  var parts: List<Tally> = [Tally {}]
+  for piece in Piece.all {
+    if drawer.get(piece) == 0 { continue }
+    parts = parts.flat_map(part => List.filled_by(drawer.get(piece) + 1, count => {
+      var more = part
+      more.set(piece, count)
+      more
+    }))
+  }
+
+  parts
+}
+
+pub fn best_served(drawer: Tally, cents: Int, needs: [Need]) -> List<Int> {
+  ways = every_part(drawer).filter(part => cents_held(part) == cents)
+  ways.map(way => served(way, needs)).max() else panic("the drawer can't make {cents} cents")
+}
+
+// Drawn drawers and plans
+
+type Few = Int where 0 <= it <= 4
+type Count = Int where 1 <= it <= 120
+
+// Pieces that are near in value can stand in for each other, so a plan has choices to make.
+table Range | pieces: [Piece; 5] {
+  large     | [:hundred, :fifty, :dollar_roll, :twenty, :ten]
+  middle    | [:ten, :five, :two, :one, :quarter_roll]
+  rolls     | [:five, :dime_roll, :nickel_roll, :two, :dollar]
+  small     | [:one, :half, :quarter, :dime, :penny_roll]
+  tiny      | [:quarter, :dime, :nickel, :penny, :penny_roll]
+}
+
+data Line { stack: Few, few: Few, many: Count? }
+type Lines = List<Line> where it.size <= 4
+
+// `lacking` is a line for a piece that the drawer may not have at all.
+pub data Till { range: Range, counts: [Few; 5], lines: Lines, lacking: (Piece, Count)? }
+
+pub fn Till.drawer(self) -> Tally {
+  Tally.of(List.filled_by(5, at => (@range.pieces[at], Size(@counts[at]))))
+}
+
+pub fn Till.needs(self) -> List<Need> {
+  var lines = @lines.map(line => (@range.pieces[line.stack], line.many else (line.few + 1)))
+  if @lacking is some((piece, count)) { lines.insert(lines.size / 2, (piece, count)) }
+  var needs = List<Need>()
+  for (piece, count) in lines {
+    loose = piece_named(worth(piece).0.trim_prefix("rolls of "))
+    if not needs.any(need => need.piece == loose) { needs.push(Need { piece: loose, count }) }
+  }
+
+  needs
+}

@@ -82,6 +82,15 @@ pub fn Tally.plus(self, more: Tally) -> Tally {
   sum
 }
 
+pub fn Tally.minus(self, part: Tally) -> Tally {
+  require @covers(part)
+  claim every piece: Piece { result.get(piece) == @get(piece) - part.get(piece) }
+
+  var rest = Tally {}
+  for at in 0..piece_count { rest.counts[at] = @counts[at] - part.counts[at] }
+  rest
+}
+
 pub fn Tally.value_of(self, piece: Piece) -> Usd { piece.value * @get(piece) }
 
 pub fn Tally.total(self) -> Usd {

@@ -3,6 +3,7 @@ import ./balance { Balance, is_first_difference }
 import ./day { Day }
 import ./mistakes
 import ./money { Usd }
+import ./plan { Plan }
 import ./split { Split, is_nearest }
 import ./suggestions
 
@@ -17,7 +18,7 @@ pub type Closeout {
     and is_nearest(@split.kept, @balance.day.counted, @split.target)
 
 // `first_day` is the entries as they were when the expected cash was first revealed.
-pub fn Closeout.new(day: Day, first_day: Day, target: Usd) -> Closeout {
+pub fn Closeout.new(day: Day, first_day: Day, target: Usd, plan: Plan = Plan {}) -> Closeout {
   require target >= 0
   claim result.balance.day == day and result.split.target == target
   claim is_first_difference(result.balance.first_difference, first_day, day)
@@ -25,7 +26,7 @@ pub fn Closeout.new(day: Day, first_day: Day, target: Usd) -> Closeout {
   Closeout {
     balance: Balance.new(day, first_day),
     causes: causes_of(day),
-    split: Split.choose(day.counted, target),
+    split: Split.choose(day.counted, target).with_plan(plan),
   }
 }
 

@@ -263,7 +263,7 @@ fn Form.open(edit self, step: Step) {
   @closeout = if step.is_entry() {
     none
   } else {
-    Closeout.new(@day, @first_day else panic("it has been revealed"), @target())
+    Closeout.new(@day, @first_day else panic("it has been revealed"), @target(), @plan)
   }
 
   @step = step

@@ -1,12 +1,14 @@
 // The least that the owner wants of each note and coin in the starting change.
 import unicode
-import ./cash { Piece }
+import ./cash { Piece, Tally }
 import ./money { Usd }
 
 const max_count = 9999
 
 // A coin's count covers its loose and rolled coins together.
 pub data Need { piece: Piece, count: Size }
+
+pub fn Need.missing_from(self, change: Tally) -> Int { max(@count - change.with_rolled(@piece), 0) }
 
 // The most important need comes first. Having no plan is the same as having one with no needs.
 pub data Plan { needs: List<Need> = [] }

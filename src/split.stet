@@ -4,6 +4,8 @@ part proofs/split
 import ./cash { Coin, Piece, Tally, cents_in, coins_in, is_within, piece_count }
 import ./money { Usd }
 import ./picking { Stack }
+import ./plan { Plan }
+import ./priority
 
 pub type Split {
   pub readonly counted: Tally,
@@ -114,29 +116,50 @@ fn Split.without_opening_more(counted: Tally, available: Tally, target: Usd) -> 
     if is_within(other, available) { cents_off(result.kept, target) <= cents_off(other, target) }
   }
 
+  kept = usual_mix(available, target)
+  Split { counted, available, target, kept, removed: available.minus(kept) }
+}
+
+fn usual_mix(pieces: Tally, target: Usd) -> Tally {
+  require target >= 0
+  claim is_within(result, pieces)
+  claim every other: Tally {
+    if is_within(other, pieces) { cents_off(result, target) <= cents_off(other, target) }
+  }
+
   stacks = Piece.all.map(piece => Stack {
     cents: piece.value.units,
-    count: available.get(piece),
+    count: pieces.get(piece),
     share: usual_share(piece),
   })
 
   picks = picking.pick(stacks, target.units)
-  var kept = Tally {}, removed = Tally {}
-  for at in 0..piece_count {
-    kept.counts[at] = picks[at]
-    removed.counts[at] = available.counts[at] - picks[at]
-  }
+  var kept = Tally {}
+  for at in 0..piece_count { kept.counts[at] = picks[at] }
 
   proof worth_is_cents_in(picks, kept, stacks)
   prove every other: Tally {
-    if is_within(other, available) { cents_off(kept, target) <= cents_off(other, target) }
+    if is_within(other, pieces) { cents_off(kept, target) <= cents_off(other, target) }
   } by {
     other_picks = Piece.all.map(piece => Int(other.get(piece)))
     worth_is_cents_in(other_picks, other, stacks)
     prove picking.fits(other_picks, stacks)
   }
 
-  Split { counted, available, target, kept, removed }
+  kept
+}
+
+// Keeps the pieces that the plan needs first, and makes up the same amount with the usual mix.
+pub fn Split.with_plan(self, plan: Plan) -> Split {
+  claim result.counted == @counted and result.available == @available and result.target == @target
+  claim cents_in(result.kept) == cents_in(@kept) and cents_in(result.removed) == cents_in(@removed)
+  claim if plan.is_empty() { result == self }
+
+  if plan.needs.all(need => need.missing_from(@kept) == 0) { return self }
+  way = priority.best_way(@available, @kept, plan.needs)
+  rest = usual_mix(@available.minus(way.needed), way.whole.minus(way.needed).total())
+  kept = way.needed.plus(rest)
+  Split { ..self, kept, removed: @available.minus(kept) }
 }
 
 // Whether the cashier has to open a roll of this coin.

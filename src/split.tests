@@ -1,6 +1,9 @@
+import ./owner { Till, best_served, cents_held, held, served }
+
+const ordinary = Tally { counts: [2, 1, 18, 9, 14, 1, 63, 2, 0, 47, 38, 22, 61, 0, 0, 3, 2, 2, 3] }
+
 test "an ordinary drawer keeps a useful mix" {
-  counted = Tally { counts: [2, 1, 18, 9, 14, 1, 63, 2, 0, 47, 38, 22, 61, 0, 0, 3, 2, 2, 3] }
-  split = Split.choose(counted, 150)
+  split = Split.choose(ordinary, 150)
   expect split.kept
     == Tally { counts: [0, 0, 0, 2, 9, 0, 44, 0, 0, 37, 38, 22, 35, 0, 0, 2, 1, 0, 3] }
   expect split.excess() == 0
@@ -117,4 +120,43 @@ test "if either of two rolls would do, the larger coins stay sealed" {
 test "a tie goes to the higher amount if that leaves a roll sealed" {
   split = Split.choose(Tally.of([(:half_roll, 1)]), 9.75)
   expect opened_coins(split) == [] and split.excess() == 0.25
+}
+
+fn planned(counted: Tally, target: Usd, plan: Str) -> Split {
+  Split.choose(counted, target).with_plan(Plan.read(plan))
+}
+
+test "an earlier line of the plan comes before a later one" {
+  counted = Tally.of([(:five, 4), (:one, 20)])
+  expect planned(counted, 20, "12 $1 notes\n3 $5 notes").kept == Tally.of([(:five, 1), (:one, 15)])
+  expect planned(counted, 20, "3 $5 notes\n12 $1 notes").kept == Tally.of([(:five, 3), (:one, 5)])
+}
+
+test "the plan gives way to the amount, and opens no roll" {
+  expect planned(Tally.of([(:twenty, 1), (:one, 3)]), 20, "3 $1 notes").kept
+    == Tally.of([(:twenty, 1)])
+  split = planned(Tally.of([(:one, 5), (:dime_roll, 1)]), 3, "10 dimes")
+  expect split.kept == Tally.of([(:one, 3)]) and opened_coins(split) == []
+}
+
+test "what the plan doesn't need is a useful mix" {
+  expect planned(ordinary, 150, "20 $1 notes\n40 dimes") == Split.choose(ordinary, 150)
+
+  kept = planned(ordinary, 150, "200 pennies\n1 $20 notes").kept
+  expect held(kept, :penny) >= 200 and kept.counts[..3] == [0, 0, 1]
+  expect kept.get(:ten) >= 1 and kept.get(:five) >= 5 and kept.get(:one) >= 30
+  expect held(kept, :quarter) >= 40 and held(kept, :dime) >= 40 and held(kept, :nickel) >= 20
+}
+
+test "a plan gets the most that it can from the same amount and the same open rolls" (
+  till: Till,
+  percent: u8,
+) {
+  counted = till.drawer()
+  target = Usd.units(cents_held(counted) * (percent % 110) / 100 / 5 * 5)
+  usual = Split.choose(counted, target)
+  split = usual.with_plan(Plan { needs: till.needs() })
+  expect split.available == usual.available and cents_held(split.kept) == cents_held(usual.kept)
+  expect served(split.kept, till.needs())
+    == best_served(usual.available, cents_held(usual.kept), till.needs())
 }

@@ -615,3 +615,9 @@ test "the first difference outlasts later corrections, and goes if they're all u
   register.press("{back}{up}x{up}x\t")
   expect register.screen.contains("is $10.00 short") and not register.screen.contains("At first")
 }
+
+test "the deposit step keeps what the plan asks for" {
+  day = Day { opening: 20, counted: Tally.of([(:five, 4), (:one, 20)]) }
+  screen = after(keys_for(day) + "\ty\t", "3 $5 notes").screen
+  expect screen.lines().map(plain_words).has("$5 notes 4 3 1 $5.00")
+}

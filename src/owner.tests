@@ -43,6 +43,36 @@ pub fn best_served(drawer: Tally, cents: Int, needs: [Need]) -> List<Int> {
   ways.map(way => served(way, needs)).max() else panic("the drawer can't make {cents} cents")
 }
 
+// What the change order gives, and what it gets.
+pub fn plain_order(kept: Tally, needs: [Need]) -> (Tally, Tally) {
+  var spare = Tally {}, got = Tally {}
+  for piece in Piece.all {
+    planned = needs.first_where(need => need.piece == piece)?.count else 0
+    if worth(piece).0.ends_with("notes") and kept.get(piece) > planned {
+      spare.set(piece, kept.get(piece) - planned)
+    }
+  }
+
+  for need in needs {
+    piece = roll_of(need.piece) else need.piece
+    while held(kept, need.piece) + held(got, need.piece) < need.count
+        and cents_held(got) + cents_of(piece) <= cents_held(spare) {
+      got.set(piece, got.get(piece) + 1)
+    }
+  }
+
+  enough = every_part(spare).filter(part => cents_held(part) >= cents_held(got))
+  given = enough.min_by(part => (cents_held(part), part.counts.map(count => -count)))
+    else panic("all of the spare notes are enough")
+  for piece in [Piece.one, Piece.penny_roll] {
+    while cents_held(got) + cents_of(piece) <= cents_held(given) {
+      got.set(piece, got.get(piece) + 1)
+    }
+  }
+
+  (given, got)
+}
+
 // Drawn drawers and plans
 
 type Few = Int where 0 <= it <= 4
@@ -51,6 +81,7 @@ type Count = Int where 1 <= it <= 120
 // Pieces that are near in value can stand in for each other, so a plan has choices to make.
 table Range | pieces: [Piece; 5] {
   large     | [:hundred, :fifty, :dollar_roll, :twenty, :ten]
+  notes     | [:fifty, :twenty, :five, :two, :one]
   middle    | [:ten, :five, :two, :one, :quarter_roll]
   rolls     | [:five, :dime_roll, :nickel_roll, :two, :dollar]
   small     | [:one, :half, :quarter, :dime, :penny_roll]

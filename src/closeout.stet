@@ -3,6 +3,7 @@ import ./balance { Balance, is_first_difference }
 import ./day { Day }
 import ./mistakes
 import ./money { Usd }
+import ./order { Order }
 import ./plan { Plan }
 import ./split { Split, is_nearest }
 import ./suggestions
@@ -11,6 +12,7 @@ pub type Closeout {
   pub readonly balance: Balance,
   pub readonly causes: List<Text>,
   pub readonly split: Split,
+  pub readonly order: Order,
 }
   // The causes and the split are for this day, and no other.
   claim @causes == causes_of(@balance.day)
@@ -23,10 +25,12 @@ pub fn Closeout.new(day: Day, first_day: Day, target: Usd, plan: Plan = Plan {})
   claim result.balance.day == day and result.split.target == target
   claim is_first_difference(result.balance.first_difference, first_day, day)
 
+  split = Split.choose(day.counted, target).with_plan(plan)
   Closeout {
     balance: Balance.new(day, first_day),
     causes: causes_of(day),
-    split: Split.choose(day.counted, target).with_plan(plan),
+    split,
+    order: Order.new(split.kept, plan),
   }
 }
 

@@ -1,7 +1,7 @@
 // A slow model of the change plan, written from the owner's words. Like src/cashier.tests, it has
 // its own arithmetic and names, so it can't share the program's slips.
 import ./cash { Piece, Tally }
-import ./cashier { cents_of, piece_named, worth }
+import ./cashier { blanks, cells, cents_of, piece_named, read_cents, read_number, worth }
 import ./plan { Need }
 
 fn roll_of(piece: Piece) -> Piece? {
@@ -71,6 +71,45 @@ pub fn plain_order(kept: Tally, needs: [Need]) -> (Tally, Tally) {
   }
 
   (given, got)
+}
+
+// Does what the lines about the order say to the starting change. That has to be the order above,
+// and leave just what they say is missing.
+pub fn follow_order(lines: [Text], kept: Tally, needs: [Need]) {
+  if needs.all(need => held(kept, need.piece) >= need.count) {
+    expect lines == if needs.is_empty() { [] } else { ["The starting change meets the plan."] }
+    return
+  }
+
+  var after = kept, at = 0
+  (given, got) = plain_order(kept, needs)
+  if got != Tally {} {
+    [amount] = blanks("Change order: swap _ of the starting change at the safe.", lines[0])
+      else panic("it begins with {lines[0]}")
+    expect read_cents(amount) == cents_held(given) and cells(lines[1]) == ["Give", "Get"]
+    at = 2
+  }
+
+  for piece in Piece.all {
+    if given.get(piece) + got.get(piece) == 0 { continue }
+    [name, give, get] = cells(lines[at]) else panic("it's unknown: {lines[at]}")
+    expect (piece_named(name), read_number(give), read_number(get))
+      == (piece, given.get(piece), got.get(piece))
+    after.set(piece, kept.get(piece) - read_number(give) + read_number(get))
+    at += 1
+  }
+
+  expect cents_held(after) == cents_held(kept)
+  expect lines[at..].map(line => read_missing(line))
+    == needs
+      .filter(need => held(after, need.piece) < need.count)
+      .map(need => (need, need.count - held(after, need.piece)))
+}
+
+fn read_missing(line: Str) -> (Need, Int) {
+  [missing, count, name] =
+    blanks("Still missing _ of the plan's _ _.", line) else panic("it's unknown: {line}")
+  (Need { piece: piece_named(name), count: read_number(count) }, read_number(missing))
 }
 
 // Drawn drawers and plans

@@ -6,6 +6,7 @@ import ./balance { Balance }
 import ./cash { Coin, Piece, Tally, cents_in }
 import ./closeout { Closeout }
 import ./money { dollars }
+import ./order { Order }
 import ./split { Split }
 
 // `record_name` is the day's first record of an unfinished closeout, if there is one.
@@ -37,6 +38,7 @@ fn sections(closeout: Closeout, closed_at: Str, record_name: Text?) -> List<List
     ["CASH DRAWER CLOSEOUT", closed_at],
     instructions(closeout.split),
     split_table(closeout.split),
+    change_order(closeout.order),
     amounts(closeout.balance),
     outcome(closeout),
     payouts(closeout),
@@ -120,6 +122,43 @@ fn listed_pieces(split: Split) -> List<Piece> {
 
 spec fn cents_listed(pieces: [Piece], tally: Tally) -> Int {
   pieces.sum(piece => tally.get(piece) * piece.value.units)
+}
+
+// What to swap at the safe, and what the plan lacks after that. It's empty if there's no plan.
+pub fn change_order(order: Order) -> List<Text> {
+  if order.plan.is_empty() { return [] }
+  var lines = List<Text>()
+  if order.given.total() > 0 {
+    lines.push(
+      "Change order: swap {dollars(order.given.total())} of the starting change at the safe."
+    )
+    lines += aligned(order_cells(order))
+  }
+
+  for (need, missing) in order.unmet() {
+    lines.push(
+      "Still missing {missing.with_commas()} of the plan's {need.count.with_commas()} {need.piece.plural()}."
+    )
+  }
+
+  if lines.is_empty() { ["The starting change meets the plan."] } else { lines }
+}
+
+fn order_cells(order: Order) -> List<List<Text>> {
+  var rows: List<List<Text>> = [["", "Give", "Get"]]
+  for piece in moved_pieces(order) {
+    rows.push([
+      piece.plural(),
+      order.given.get(piece).with_commas(),
+      order.received.get(piece).with_commas(),
+    ])
+  }
+
+  rows
+}
+
+fn moved_pieces(order: Order) -> List<Piece> {
+  Piece.all.filter(piece => order.given.get(piece) > 0 or order.received.get(piece) > 0)
 }
 
 pub fn amounts(balance: Balance) -> List<Text> {

@@ -1,6 +1,8 @@
-import ./cashier { Blunder, Sketch, check_outcome, corrected, follow_deposit, lines_like }
+import ./cashier { Blunder, Sketch, cells, check_outcome, corrected, follow_deposit, lines_like }
 import ./day { Day, Payout, Sale }
 import ./money { Usd }
+import ./owner { Till, cents_held, follow_order, held }
+import ./plan { Plan }
 
 test "the slip has the deposit, the totals, the causes and the payouts" {
   day = Day {
@@ -138,5 +140,126 @@ test "a change that leaves the difference as it was is reported too" {
   day = Day { ..first_day, sales: [Sale { amount: 9, tender: :card }] }
   expect text(Closeout.new(day, first_day, 0), "today").contains(
     "The drawer is $5.00 short.\nEntries changed after the expected cash was shown. At first: $5.00 short.\n"
+  )
+}
+
+// The change plan. The target is the opening cash, and a semicolon stands for a line break.
+
+fn planned(opening: Usd, counts: [(Piece, Size)], plan: Str) -> Closeout {
+  day = Day { opening, counted: Tally.of(counts) }
+  Closeout.new(day, day, opening, Plan.read(plan.replace(";", "\n")))
+}
+
+// What the slip has between the deposit table and the five amounts.
+fn order_lines(closeout: Closeout) -> List<Text> {
+  parts = text(closeout, "today").split_text("\n\n").list()
+  if parts[3].starts_with("Opening cash") { [] } else { parts[3].lines().map(line => Text(line)) }
+}
+
+fn check_order(closeout: Closeout, amount: Str, rows: [Str]) {
+  lines = order_lines(closeout)
+  expect lines[0] == "Change order: swap {amount} of the starting change at the safe."
+  expect lines[2..].map(line => cells(line).join(" | ")) == rows.map(row => Text(row))
+}
+
+test "notes that the plan needs aren't given" {
+  closeout =
+    planned(150, [(:twenty, 7), (:five, 3)], "20 $1 notes; 40 quarters; 2 $5 notes; 10 pennies")
+  check_order(closeout, "$40.00", [
+    "$20 notes | 2 | 0",
+    "$1 notes | 0 | 29",
+    "rolls of quarters | 0 | 1",
+    "rolls of pennies | 0 | 2",
+  ])
+}
+
+test "a drawer that's low on small notes keeps them all, and orders the rest" {
+  closeout = planned(
+    200,
+    [
+      (:twenty, 30),
+      (:ten, 1),
+      (:five, 2),
+      (:one, 12),
+      (:quarter, 22),
+      (:dime, 31),
+      (:nickel, 18),
+      (:penny, 40),
+      (:quarter_roll, 2),
+      (:dime_roll, 1),
+      (:nickel_roll, 2),
+      (:penny_roll, 2),
+    ],
+    "40 $1 notes; 8 $5 notes; 80 quarters; 100 dimes; 80 nickels; 100 pennies",
+  )
+  kept = closeout.split.kept
+  expect closeout.order.plan.value() == 115
+  expect instructions(closeout.split) == ["Deposit $471.90, and keep $200.00 as starting change."]
+  expect [Piece.twenty, Piece.ten, Piece.five, Piece.one, Piece.dime].map(
+    piece => held(kept, piece)
+  ) == [7, 0, 2, 12, 81]
+  expect held(kept, :quarter) >= 80 and held(kept, :nickel) >= 80 and held(kept, :penny) >= 100
+  check_order(closeout, "$80.00", [
+    "$20 notes | 4 | 0",
+    "$5 notes | 0 | 6",
+    "$1 notes | 0 | 45",
+    "rolls of dimes | 0 | 1",
+  ])
+}
+
+test "if nothing can be got, it only says what's missing" {
+  counts: [(Piece, Size); 2] = [(:five, 4), (:one, 20)]
+  expect order_lines(planned(20, counts, "12 $1 notes; 3 $5 notes"))
+    == ["Still missing 2 of the plan's 3 $5 notes."]
+  expect order_lines(planned(20, counts, "3 $5 notes; 12 $1 notes"))
+    == ["Still missing 7 of the plan's 12 $1 notes."]
+  expect order_lines(planned(0, [], "9999 pennies"))
+    == ["Still missing 9,999 of the plan's 9,999 pennies."]
+}
+
+test "what the swap can't pay for follows it" {
+  closeout = planned(20, [(:twenty, 1), (:one, 3)], "3 $1 notes; 100 quarters")
+  expect closeout.split.kept == Tally.of([(:twenty, 1)]) and closeout.split.removed.total() == 3
+  check_order(closeout, "$20.00", [
+    "$20 notes | 1 | 0",
+    "$1 notes | 0 | 10",
+    "rolls of quarters | 0 | 1",
+    "Still missing 60 of the plan's 100 quarters.",
+  ])
+}
+
+test "a sealed roll can meet the plan" {
+  closeout = planned(20, [(:twenty, 1), (:ten, 2), (:quarter_roll, 1)], "\r\n30 quarters\r\n")
+  expect closeout.split.kept == Tally.of([(:ten, 1), (:quarter_roll, 1)])
+  expect instructions(closeout.split) == ["Deposit $30.00, and keep $20.00 as starting change."]
+  expect order_lines(closeout) == ["The starting change meets the plan."]
+}
+
+test "a drawer that's under its target still gets an order" {
+  closeout = planned(150, [(:fifty, 1), (:twenty, 3), (:five, 2)], "60 $1 notes")
+  expect instructions(closeout.split) == [
+    "Deposit $0.00, and keep $120.00 as starting change.",
+    "The drawer can't make $150.00, so that's $30.00 under the target.",
+  ]
+  check_order(closeout, "$60.00", ["$50 notes | 1 | 0", "$5 notes | 2 | 0", "$1 notes | 0 | 60"])
+}
+
+test "a plan changes only the deposit table's rows, and adds an order that can be followed" (
+  till: Till,
+  percent: u8,
+) {
+  day = Day { counted: till.drawer() }
+  target = Usd.units(cents_held(day.counted) * (percent % 110) / 100)
+  closeout = Closeout.new(day, day, target, Plan { needs: till.needs() })
+  follow_order(order_lines(closeout), closeout.split.kept, till.needs())
+
+  (slip, usual) = (text(closeout, "today"), text(Closeout.new(day, day, target), "today"))
+  (parts, usual_parts) = (slip.split_text("\n\n").list(), usual.split_text("\n\n").list())
+  expect parts[..2] == usual_parts[..2]
+  expect parts[if till.needs().is_empty() { 3 } else { 4 }..] == usual_parts[3..]
+  _ = follow_deposit(
+    parts[1..3].flat_map(part => part.lines().map(line => Text(line))),
+    day.counted,
+    target,
   )
 }

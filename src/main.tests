@@ -529,9 +529,65 @@ test "a plan that's there but can't be read is refused" with scenarios {
 test "the plan is the one in the slip's folder" with scenarios {
   at_closing_time(() => {
     write_file(plan_file, "wrong")
-    write_file("shared/{plan_file}", "20 $1 notes\n40 quarters\n")
+    write_file("shared/{plan_file}", short_day_plan)
     app = start_command("shared", has_terminal: true)
     press(app, "", "Change plan: $30.00")
     check_exit(app, :term)
+  })
+}
+
+const short_day_plan = "20 $1 notes\n40 quarters\n"
+
+const short_day_deposit = """
+  Deposit $5.00, and keep $150.00 as starting change.
+
+               Count     Keep  Remove  Deposit
+  $20 notes        7        7       0    $0.00
+  $5 notes         3        2       1    $5.00
+  Total      $155.00  $150.00            $5.00
+
+  Change order: swap $30.00 of the starting change at the safe.
+                     Give  Get
+  $20 notes             1    0
+  $5 notes              2    0
+  $1 notes              0   20
+  rolls of quarters     0    1
+
+
+  """
+
+test "the deposit step and the slip have the order, for the plan as it was at the start"
+    with scenarios {
+  at_closing_time(() => {
+    write_file(plan_file, short_day_plan)
+    app = revealed()
+    write_file(plan_file, "1 $20 notes")
+    press(app, "\t", "write the slip")
+    expect screen(app)
+      .lines()
+      .map(line => Text(line.trim_prefix(" ").trim_end()))
+      .join("\n")
+      .contains(short_day_deposit)
+    write_slip(app)
+    expect holds(first_slip, short_day_deposit + "Opening cash")
+  })
+}
+
+test "a plan doesn't change the record" with scenarios {
+  at_closing_time(() => {
+    write_file(plan_file, short_day_plan)
+    check_exit(revealed(), each(Exit.all))
+    expect read_file(first_record) == short_day_record
+  })
+}
+
+test "an empty plan changes neither the form nor the slip" with scenarios {
+  at_closing_time(() => {
+    write_slip(revealed())
+    write_file(plan_file, each("", " \r\n\n"))
+    app = revealed()
+    write_slip(app)
+    expect not app.terminal_output().contains("plan")
+    expect read_file("slip-2027-01-06-2.txt") == read_file(first_slip)
   })
 }

@@ -263,11 +263,15 @@ fn deposit_page(edit form: Form) {
     }
   )
 
-  lines = slip.split_table(closeout.split)
+  var lines = slip.split_table(closeout.split)
+  table_end = lines.size
+  order_lines = slip.change_order(closeout.order)
+  if not order_lines.is_empty() { lines += [""] + order_lines }
   ui.column(() => {
-    ui.label(lines[0], style: strong)
-    ui.scroll_list("pieces", lines.size - 1, at => ui.label(lines[at + 1]))
+    // The table's headings stay in place, but only while any of its rows are in view.
     (first, end) = ui.visible_items("pieces")
+    ui.label(if first + 1 < table_end { lines[0] } else { "" }, style: strong)
+    ui.scroll_list("pieces", lines.size - 1, at => ui.label(lines[at + 1]))
     if end - first < lines.size - 1 { ui.label("Up and Down show the rest.", style: warning) }
   })
 

@@ -4,7 +4,7 @@ import ./cashier {
   Blunder, Correction, Sketch, check_outcome, corrected, excess_cents, follow_deposit, read_advice,
 }
 import ./day { Day, Payout, Sale }
-import ./money { Usd }
+import ./money { Usd, read_amount }
 import ./plan { Plan }
 
 const up = "\x1b[A"
@@ -620,4 +620,53 @@ test "the deposit step keeps what the plan asks for" {
   day = Day { opening: 20, counted: Tally.of([(:five, 4), (:one, 20)]) }
   screen = after(keys_for(day) + "\ty\t", "3 $5 notes").screen
   expect screen.lines().map(plain_words).has("$5 notes 4 3 1 $5.00")
+}
+
+test "a long order can be read to its end, and not under the deposit table's headings" {
+  // The $100 notes are spare. They pay for the first five lines, and leave the rest unmet.
+  plan = """
+    1000 $50 notes
+    1 $20 notes
+    1 $10 notes
+    1 $5 notes
+    1 $2 notes
+    9999 $1 coins
+    9999 halves
+    9999 quarters
+    9999 dimes
+    9999 nickels
+    9999 pennies
+    9999 $1 notes
+    """
+  day = each(
+    Day { opening: 50_100, counted: Tally.of([(:hundred, 501)]) },
+    Day {
+      opening: 50_138.41,
+      counted: Tally { counts: [501, 0, 0, 0, 0, 0, 0, 0, 0, 0, 0, 0, 0, 2, 2, 2, 2, 2, 2] },
+    },
+    Day { opening: 0, counted: Tally { counts: [1; 19] } },
+  )
+  var register = after(keys_for(day) + "\ty\t", plan), seen = Set<Text>()
+  closeout = copy register.result()
+  expect register.screen.contains("Up and Down show the rest.")
+  for _ in 0..40 {
+    for line in without_bars(register.screen).lines() { seen.add(line.trim()) }
+    expect register.screen.contains("Keep  Remove")
+      == register.screen.lines().any(line => is_deposit_row(line))
+    register.press(down)
+  }
+
+  split = closeout.split
+  for line in slip.instructions(split)
+      + slip.split_table(split)
+      + slip.change_order(closeout.order) {
+    expect seen.has(line.trim())
+  }
+}
+
+// Only the deposit table's rows end in an amount.
+fn is_deposit_row(line: Str) -> Bool {
+  without_bars(line).words().list().last() is some(word)
+    and read_amount(word) is not none
+    and word.starts_with("$")
 }

@@ -260,10 +260,11 @@ pub fn Form.previous_step(edit self) {
 fn Form.open(edit self, step: Step) {
   proved require step.is_entry() or @first_day is not none
 
-  @closeout = if step.is_entry() {
-    none
-  } else {
-    Closeout.new(@day, @first_day else panic("it has been revealed"), @target(), @plan)
+  // The last two steps share a result, since the largest drawer's takes seconds to work out.
+  if step.is_entry() {
+    @closeout = none
+  } else if @closeout is none {
+    @closeout = Closeout.new(@day, @first_day else panic("it has been revealed"), @target(), @plan)
   }
 
   @step = step

@@ -1,5 +1,5 @@
 // Closes out an ordinary day and a huge one in the built program, PROGRAM, on a terminal of its
-// own, and leaves others unfinished.
+// own, with and without a change plan, and leaves others unfinished.
 import exec
 import io
 import net
@@ -103,4 +103,24 @@ fn main() {
   )
   terminate(huge_day)
   check_records("The drawer is $2,424.10 short.", 1)
+
+  // The largest plan. With the coins first, every choice between loose and rolled ones stays open.
+  coins = ["pennies", "nickels", "dimes", "quarters", "halves", "$1 coins"]
+  notes = [1, 2, 5, 10, 20, 50, 100].map(value => "${value} notes")
+  names = coins.map(name => Text(name)) + notes
+  io.save("change-plan.txt", names.map(name => "9999 {name}\n").join(""))
+  close_out(
+    huge_day + [
+      ("\t", "Deposit $409,757.58, and keep $242,000,000.01"),
+      ("\x1b[F", "The starting change meets the plan."),
+      ("w", "Saved as ./slip-"),
+    ]
+  )
+
+  // A target that's too small for it makes the search try all of those choices, many times over.
+  close_out([
+    ("1000000.01\t" + "999999\r".repeat(19) + "\t\ty\t", "and keep $1,000,000.01"),
+    ("\x1b[F", "Still missing 8,990 of the plan's 9,999 $100 notes."),
+    ("w", "Saved as ./slip-"),
+  ])
 }

@@ -38,7 +38,9 @@ fn read_plan(path: Path) -> Plan {
   if not io.exists(path) { return Plan {} }
 
   // Reading a named pipe could wait forever.
-  if io.stat(path)?.kind != :file { fail io.error(path, :not_file) }
+  if io.stat(path) is some(found) and found.kind is not :file | :folder {
+    fail io.error(path, :not_file)
+  }
 
   // A byte that isn't UTF-8 is in no name, so its line is refused like any other wrong one.
   Plan.read(io.read(path).utf8_lossy())

@@ -509,11 +509,16 @@ test "so is one with a line that isn't UTF-8" with scenarios {
   })
 }
 
-type Unreadable = denied | folder | broken_link
+table Unreadable | reason: Str {
+  denied         | "denied"
+  folder         | "folder"
+  broken_link    | "no such file"
+}
 
 test "a plan that's there but can't be read is refused" with scenarios {
   at_closing_time(() => {
-    match each(Unreadable.all) {
+    unreadable = each(Unreadable.all)
+    match unreadable {
       :denied => {
         write_file(plan_file, "40 $1 notes")
         main_host().edit_disk(disk => disk.denied.push(plan_file))
@@ -522,7 +527,9 @@ test "a plan that's there but can't be read is refused" with scenarios {
       :broken_link => main_host().run_function(() => file_details.make_symlink("gone", plan_file))
     }
 
-    check_refused(start_command("", has_terminal: true), "the plan can't be read")
+    app = start_command("", has_terminal: true)
+    check_refused(app, "the plan can't be read")
+    expect app.stderr().contains(unreadable.reason)
   })
 }
 

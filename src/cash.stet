@@ -74,8 +74,15 @@ pub fn Tally.with_rolled(self, piece: Piece) -> Int {
   @get(piece) + @get(coin.roll) * coin.per_roll
 }
 
+pub fn Tally.add(edit self, piece: Piece, count: Size) {
+  claim cents_in(self) == cents_in(old self) + count * piece.value.units by { cases piece }
+
+  @set(piece, @get(piece) + count)
+}
+
 pub fn Tally.plus(self, more: Tally) -> Tally {
   claim every piece: Piece { result.get(piece) == @get(piece) + more.get(piece) }
+  claim cents_in(result) == cents_in(self) + cents_in(more)
 
   var sum = Tally {}
   for at in 0..piece_count { sum.counts[at] = @counts[at] + more.counts[at] }
@@ -85,6 +92,7 @@ pub fn Tally.plus(self, more: Tally) -> Tally {
 pub fn Tally.minus(self, part: Tally) -> Tally {
   require @covers(part)
   claim every piece: Piece { result.get(piece) == @get(piece) - part.get(piece) }
+  claim cents_in(result) == cents_in(self) - cents_in(part)
 
   var rest = Tally {}
   for at in 0..piece_count { rest.counts[at] = @counts[at] - part.counts[at] }

@@ -1,5 +1,6 @@
 // What's revealed once everything has been entered.
 import ./balance { Balance, is_first_difference }
+import ./cash { cents_in }
 import ./day { Day }
 import ./mistakes
 import ./money { Usd }
@@ -19,11 +20,22 @@ pub type Closeout {
   claim @split.counted == @balance.day.counted
     and is_nearest(@split.kept, @balance.day.counted, @split.target)
 
+  // The order swaps what this split keeps.
+  claim @order.kept == @split.kept
+
 // `first_day` is the entries as they were when the expected cash was first revealed.
 pub fn Closeout.new(day: Day, first_day: Day, target: Usd, plan: Plan = Plan {}) -> Closeout {
   require target >= 0
   claim result.balance.day == day and result.split.target == target
   claim is_first_difference(result.balance.first_difference, first_day, day)
+  claim result.order.plan == plan
+
+  // No plan changes the amount that's kept or deposited, or the rolls that are opened.
+  spec usual = Split.choose(day.counted, target)
+  claim cents_in(result.split.kept) == cents_in(usual.kept)
+    and cents_in(result.split.removed) == cents_in(usual.removed)
+    and result.split.available == usual.available
+  claim if plan.is_empty() { result.split == usual }
 
   split = Split.choose(day.counted, target).with_plan(plan)
   Closeout {

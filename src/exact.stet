@@ -42,7 +42,7 @@ fn with_odd_pieces(drawer: Tally, least: Tally, cents: Int, pieces: [Piece]) -> 
   piece = pieces.first() else return largest_first(drawer, least, cents)
   for odd in 0..batch_size(piece) {
     var start = least
-    start.set(piece, least.get(piece) + odd)
+    start.add(piece, odd)
     if with_odd_pieces(drawer, start, cents, pieces[1..]) is some(way) { return way }
   }
 
@@ -56,9 +56,11 @@ fn largest_first(drawer: Tally, start: Tally, cents: Int) -> Tally? {
   var way = start, left = cents - start.total().units
   if left < 0 { return none }
   for piece in by_batch {
+    invariant left >= 0 and is_way(way, drawer, start, cents - left)
+
     unused = drawer.get(piece) - way.get(piece)
     count = min(unused / batch_size(piece), left / batch_cents(piece)) * batch_size(piece)
-    way.set(piece, way.get(piece) + count)
+    way.add(piece, count)
     left -= count * piece.value.units
   }
 

@@ -64,6 +64,7 @@ pub type Form {
   claim if @closeout is some(shown) {
     shown.balance.day == @day
       and shown.split.target == (@chosen_target else @day.opening)
+      and shown.order.plan == @plan
       and @first_day is some(first_day)
       and is_first_difference(shown.balance.first_difference, first_day, @day)
   }

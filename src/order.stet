@@ -29,6 +29,7 @@ pub fn Order.new(kept: Tally, plan: Plan) -> Order {
   spare = spare_notes(kept, plan)
   bought = purchases(kept, plan, spare.total().units)
   given = payment(spare, bought.total().units)
+  prove cents_in(given) % 50 == 0
   received = bought.plus(refund(given.total().units - bought.total().units))
   Order { plan, kept, given, received }
 }
@@ -50,10 +51,12 @@ fn spare_notes(kept: Tally, plan: Plan) -> Tally {
 
 // What's missing, in the plan's order, as far as the budget goes.
 fn purchases(kept: Tally, plan: Plan, budget_cents: Size) -> Tally {
-  claim cents_in(result) <= budget_cents
+  claim cents_in(result) <= budget_cents and cents_in(result) % 50 == 0
 
   var bought = Tally {}, left = budget_cents
   for need in plan.needs {
+    invariant left >= 0 and cents_in(bought) + left == budget_cents and cents_in(bought) % 50 == 0
+
     // The safe has coins only in rolls.
     (piece, wanted) = match need.piece.coin() {
       some(coin) => (coin.roll, need.missing_from(kept).ceil_div(coin.per_roll))
@@ -61,7 +64,8 @@ fn purchases(kept: Tally, plan: Plan, budget_cents: Size) -> Tally {
     }
 
     count = min(wanted, left / piece.value.units)
-    bought.set(piece, bought.get(piece) + count)
+    prove count * piece.value.units % 50 == 0 by { cases need.piece }
+    bought.add(piece, count)
     left -= count * piece.value.units
   }
 

@@ -22,6 +22,7 @@ pub fn page(parts: [List<Text>]) -> Text {
 
 fn sections(closeout: Closeout, closed_at: Str, record_name: Text?) -> List<List<Text>> {
   claim result.has(instructions(closeout.split)) and result.has(split_table(closeout.split))
+  claim result.has(change_order(closeout.order))
 
   // Whoever checks the slip learns of the difference, and of any change to the entries.
   claim result.any(lines => lines.has(closeout.balance.verdict()))
@@ -145,6 +146,14 @@ pub fn change_order(order: Order) -> List<Text> {
 }
 
 fn order_cells(order: Order) -> List<List<Text>> {
+  claim result.size == moved_pieces(order).size + 1
+  claim every at, piece in moved_pieces(order) {
+    result[at + 1] is [name, give, get]
+      and name == piece.plural()
+      and give == order.given.get(piece).with_commas()
+      and get == order.received.get(piece).with_commas()
+  }
+
   var rows: List<List<Text>> = [["", "Give", "Get"]]
   for piece in moved_pieces(order) {
     rows.push([
@@ -158,6 +167,10 @@ fn order_cells(order: Order) -> List<List<Text>> {
 }
 
 fn moved_pieces(order: Order) -> List<Piece> {
+  // The rows give the whole amount of the swap, and get all of it back.
+  claim cents_listed(result, order.given) == cents_in(order.given)
+  claim cents_listed(result, order.received) == cents_in(order.given)
+
   Piece.all.filter(piece => order.given.get(piece) > 0 or order.received.get(piece) > 0)
 }
 

@@ -157,7 +157,13 @@ pub fn Split.with_plan(self, plan: Plan) -> Split {
 
   if plan.needs.all(need => need.missing_from(@kept) == 0) { return self }
   way = priority.best_way(@available, @kept, plan.needs)
-  rest = usual_mix(@available.minus(way.needed), way.whole.minus(way.needed).total())
+  unneeded = @available.minus(way.needed)
+  any_rest = way.whole.minus(way.needed)
+  rest = usual_mix(unneeded, any_rest.total())
+
+  // The mix is the nearest to its amount, and `any_rest` shows that this can be hit.
+  prove is_within(any_rest, unneeded)
+  prove cents_in(rest) == cents_in(any_rest)
   kept = way.needed.plus(rest)
   Split { ..self, kept, removed: @available.minus(kept) }
 }

@@ -75,7 +75,7 @@ pub fn Tally.with_rolled(self, piece: Piece) -> Int {
 }
 
 pub fn Tally.add(edit self, piece: Piece, count: Size) {
-  claim cents_in(self) == cents_in(old self) + count * piece.value.units by { cases piece }
+  claim cents_in(self) == cents_in(old self) + count * piece.value.units
 
   @set(piece, @get(piece) + count)
 }

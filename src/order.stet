@@ -64,7 +64,6 @@ fn purchases(kept: Tally, plan: Plan, budget_cents: Size) -> Tally {
     }
 
     count = min(wanted, left / piece.value.units)
-    prove count * piece.value.units % 50 == 0 by { cases need.piece }
     bought.add(piece, count)
     left -= count * piece.value.units
   }

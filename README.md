@@ -15,11 +15,32 @@ It's laid out for a terminal of 80 by 24 or more, and the last line lists the ke
 | Payouts | Type an amount and Enter, then its reason and Enter. |
 | Sales | Type an amount, then Enter for cash or `c` for card. A refund is negative. Or paste lines like `12.50 cash`. |
 | Result | Read the expected cash, the difference and its possible causes. |
-| Deposit | Keep and remove what it says, and press `w` to save and print the slip. |
+| Deposit | Keep and remove what it says, make any change order, and press `w` to save and print the slip. |
 
 Tab goes to the next step, Shift-Tab goes back, and `q` quits. To correct an entry, move to it with Up and Down, and type over it. In a list, `x` removes an entry, and Space switches a sale between cash and card.
 
 To try it, type `150` Tab, Enter Enter `7` Enter Enter `3` Tab, Tab, `5` Enter `10` Enter Tab `y`. The drawer is $10.00 short, and the first suggestion is that the $10.00 sale was really paid by card. Tab and `w` then write a slip that deposits $5.00.
+
+## A change plan
+To have a say in the starting change, put change-plan.txt in the slip's folder. Each line is the least that you want of a note or coin, most important first:
+
+    20 $1 notes
+    40 quarters
+
+A line is a count from 1 to 9999, a space, and one of `$100 notes`, `$50 notes`, `$20 notes`, `$10 notes`, `$5 notes`, `$2 notes`, `$1 notes`, `$1 coins`, `halves`, `quarters`, `dimes`, `nickels` and `pennies`. A coin's count covers loose and rolled together. Blank lines are ignored. The plan is read once, before the form opens. If it can't be read, or has any other line or a repeated name, the program says so and exits with 1.
+
+The plan chooses which pieces stay, and never changes the amount or the rolls to open. The first line gets as much of its count as it can, then the second, and so on. What's still missing is bought from the safe, with kept notes that the plan doesn't need.
+
+With the plan above, the Start step says `Change plan: $30.00`. The example day still deposits $5.00, and the Deposit step and the slip have this below the deposit table, which is from before the swap:
+
+    Change order: swap $30.00 of the starting change at the safe.
+                       Give  Get
+    $20 notes             1    0
+    $5 notes              2    0
+    $1 notes              0   20
+    rolls of quarters     0    1
+
+Coins come in whole rolls, and anything that's overpaid comes back as $1 notes and a roll of pennies. If the spare notes can't pay for it all, lines like `Still missing 60 of the plan's 100 quarters.` follow. If nothing was missing, it says `The starting change meets the plan.`
 
 ## A closeout that's left unfinished
 Once the expected cash has been shown, leaving by `q`, a second Ctrl-C, SIGTERM or a closed terminal saves a record in the slip's folder, as unfinished-2027-01-06.txt. Later ones that day get -2, -3 and so on. It has the five amounts and the difference for the entries as they then stand, and says if they were changed after the reveal. The program says where it was saved, or that it couldn't be.
@@ -39,26 +60,29 @@ Each of these holds for every input, and says where its proof stops.
 
 - **Kept and removed.** For every denomination, the pieces kept and the pieces removed add up to the count, and so do their values. If a roll has to be opened, this holds for that coin's rolled and loose coins together. The deposit table has a row with those numbers for each piece that the drawer then has, and its rows add up to its totals. Writing a number as text, lining up the columns and drawing them are only tested.
 - **The starting change.** No other choice of notes and coins from the drawer is nearer to the target, even with rolls opened. So it's exact whenever it can be. What each piece is worth is only tested.
+- **A plan changes no amount.** With any plan, the amount kept, the amount deposited and the rolls to open are the same as with none. With an empty plan, so is every piece. That its lines get as much as they can, in order, is only tested.
+- **A change order is an even swap.** It gets exactly the value that it gives. It gives only notes that are kept, and none that a line of the plan needs. The rows of its table have those numbers, and each column is worth the whole swap. What it buys, which spare notes it gives, the lines about what's missing, and reading the plan from its file are only tested.
 - **The difference** is the counted cash plus the payouts, less the opening cash and the cash sales. Of the five amounts above it, the first three add up to the expected cash, and the count is off from that by the difference. Its wording as short or over is only tested.
 - **Suggestions.** Mending any one mistake that's found brings the difference to exactly zero. If the drawer doesn't balance, every mistake of the kinds in NOTES.md that would do so is found. Putting them into sentences is only tested.
 - **The reveal.** The form holds no result during the steps that take entries, and has none until the sales step has been left with a `y`. The compiler also keeps the view from calling the functions that add up the expected cash. The view can still read the entries, so that it doesn't add them up itself is only tested.
-- **A result is never stale.** Its causes are those of the current entries, and its starting change is for the current count and target. It has a first difference exactly when the entries differ from those that were first revealed, and that's the difference of those first entries.
-- **The slip.** Its sections include the deposit table, the difference, and a warning whenever there's a first difference. Their wording, and joining them into one text, are only tested. The text that's saved and printed is the slip of the result that was accepted.
+- **A result is never stale.** Its causes are those of the current entries, and its starting change is for the current count and target. Its order is for that starting change and the form's plan. It has a first difference exactly when the entries differ from those that were first revealed, and that's the difference of those first entries.
+- **The slip.** Its sections include the deposit table, the change order, the difference, and a warning whenever there's a first difference. Their wording, and joining them into one text, are only tested. The text that's saved and printed is the slip of the result that was accepted.
 - **The record.** When the form returns, the program tries to save a record exactly if the expected cash was revealed and no slip was asked for, and then logs a line. The record is for the entries as they stand, and its sections include the difference, and a warning whenever they differ from those that were first revealed. That each way of leaving makes the form return, the record's name and wording, and what the logged line says are only tested.
 - **The line about a record.** If the program finds a record, the slip's section before the last is the line that names it. That it looks for the right name in the right folder is only tested.
 - **Saving.** The program writes slips and records, and nothing else, only through a call that refuses an existing file. A closeout ends in success only if that call succeeded, and reports an error if it didn't. That call is the library's, and on a disk with neither hard links nor an exclusive rename, two registers that save at the same instant could get past it.
 
 ## What's only tested
-The tests read the program's words as a cashier would, with arithmetic of their own (src/cashier.tests).
+The tests read the program's words as a cashier would, with arithmetic of their own (src/cashier.tests and src/owner.tests).
 
 - **No screen before the reveal gives the totals away.** Registers that differ in one entry, so that they balance, are short and are over, get the same keys. They have to show the same text and colors, apart from that entry. This tries every key on every page and dialog, and drawn runs of keys.
 - **Doing what a sentence says balances the drawer,** for each entry that it numbers, on drawn days with each kind of mistake. That's also done by the keys. The order of the sentences is checked too.
 - **Doing what the slip or the deposit step says** uses up the drawer and comes to the totals that it gives, on drawn drawers.
 - The slip and the result step give the right expected cash, difference and first difference, on drawn days.
 - A roll is opened only when it's needed, and ties go as NOTES.md says, compared with trying everything on small drawers. That the change is a useful mix has only examples.
+- **The plan's lines get as much as they can, and the order is the one that its rules give,** compared with trying everything on small drawers. The order and what's still missing are read back from the slip. Long orders can be scrolled through at 80 by 24.
 - **Each way of leaving saves the record,** from every step and dialog, and even if another Ctrl-C or a signal comes while it's being saved. Before the reveal, none saves anything. SIGTERM and a closed terminal are tried in the built program too.
 - The record gives the right amounts in the slip's words, on drawn days.
 - A kill, a power loss or a failing disk leaves an earlier slip or record alone, and the new one whole or absent. Registers that close or are left at once each get their own.
 - The keys, and the reading of typed and pasted amounts. Every character is tried in every sort of field, and none may be skipped. Going on after Ctrl-C has to change nothing.
 
-Overflow and indexes are checked at run time, and the proofs say nothing of a call that such a check stops. The largest counts, with 100,000 sales, are tested in the built program.
+Overflow and indexes are checked at run time, and the proofs say nothing of a call that such a check stops. The largest counts, with 100,000 sales and the largest plan, are tested in the built program.

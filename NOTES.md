@@ -1,7 +1,8 @@
 # Notes
 
 ## Open questions
-- **Should the rest of the starting change favor spare notes when there's something to buy?** It's the usual mix, as the ticket asks. So it can keep coins that the plan doesn't need, where a note in their place would have paid for more of the order.
+- **Should a gap in card sales be suggested when it's only part of the difference?** It isn't. The ticket says to offer the gap as a cause, but mending one that doesn't match would leave the drawer out, against rule 4. The line about card sales still gives it.
+- **Should a gap that matches be suggested when no set of the listed sales adds up to it?** It is, even if too little was rung up with that tender. Only the totals are compared, since part of a sale can be paid by card, and cash back leaves the same gap. Mending it then takes more than switching sales.
 
 ## Rules that must always hold
 1. I can't see the expected cash, or the difference, until I've entered the count, the payouts and the sales. Nothing on the screen or in a file gives it away before the reveal.
@@ -12,17 +13,21 @@
 6. Once the expected cash has been shown, ending by `q`, a second Ctrl-C, SIGTERM or a closed terminal leaves a record, or tells me that it couldn't.
 7. A change order gets exactly the value that it gives, and gives only kept notes that the plan doesn't need.
 8. No plan changes the amount that's kept or deposited, so the starting change is still exact whenever the drawer allows it.
+9. The line about card sales is right to the cent, for the entries as they stand.
+10. The terminal's total never changes the expected cash, the difference, the deposit or the change order.
 
 ## Other rules
 - The form counts US notes, coins and standard rolls.
 - The opening cash has to be typed, even if it's 0. A count that's skipped is 0.
 - To keep totals from overflowing, a count is at most 999,999, and an amount is under a billion dollars. A payout is positive, and a sale isn't zero.
 - A character that isn't listed as a key is typed into the field, so a stray one gets the entry refused. An amount may have a dollar sign, but one with a comma, a space or more than two decimal places is refused. So is a whole paste, if any line of it is wrong.
-- A suggestion is always a single mistake. In order, they are: a sale with the wrong tender, a sale that repeats the one before it, a payout that's listed twice or wasn't paid, one piece miscounted, one piece counted as another of its kind, two or three of a piece miscounted, two neighboring digits swapped in a sale or a payout (even 05.00 for 50.00), and last, for a sort that was counted as 0, one piece that was missed or was counted as another of its kind.
+- The card terminal's total may be zero or negative, and zero isn't blank. On its row, `x` blanks it and drops whatever was being typed there.
+- A gap between the card sales and the terminal's total is suggested only if the drawer is short by exactly what the terminal has more, or over by exactly what it has less. It comes first, and its words say "sales" even if refunds made the gap.
+- Every other suggestion is a single mistake. In order, they are: a sale with the wrong tender, a sale that repeats the one before it, a payout that's listed twice or wasn't paid, one piece miscounted, one piece counted as another of its kind, two or three of a piece miscounted, two neighboring digits swapped in a sale or a payout (even 05.00 for 50.00), and last, for a sort that was counted as 0, one piece that was missed or was counted as another of its kind.
 - A sort that was counted as 0 gets a suggestion of one piece only. A recount just over 999,999 may be suggested, though it can't be entered.
 - Entries that are alike share one suggestion, which lists the first five by number.
 - The starting change aims for 16% in $10 notes, 28% each in $5 and $1 notes, and the rest in quarters, dimes, nickels and pennies. Other pieces may fill in when the drawer is low on those, even if the usual ones would make the target.
-- A plan chooses only among the ways to keep the same amount with the same rolls opened. Each line, in order, gets as much of its count as it can without taking from an earlier one's. The rest of the amount aims for the usual shares. If the usual mix meets the whole plan already, it stays as it is.
+- A plan chooses only among the ways to keep the same amount with the same rolls opened. Each line, in order, gets as much of its count as it can without taking from an earlier one's. The rest of the amount aims for the usual shares, even where keeping a spare note would have paid for more of the order. If the usual mix meets the whole plan already, it stays as it is.
 - A plan's names are spelled as on the slip, in lower case, after exactly one space. A count may have leading zeros, and the file may begin with a byte-order mark. Line numbers count blank lines, and only the first wrong line is reported.
 - A plan that's a folder, or a link that leads nowhere or out of the slip's folder, is refused as one that can't be read.
 - A change order buys what the plan still lacks, in the plan's order, as far as the spare notes can pay. It gives the smallest total of them that's enough, with the largest notes on a tie, and the excess comes back in $1 notes and at most one roll of pennies. Coins are never spare, not even $1 coins.
@@ -30,7 +35,7 @@
 - A roll is opened only if leaving it sealed would miss the target by more, with the other rolls as the slip has them. If different rolls would do, the larger coins stay sealed, so it needn't be the fewest rolls. Kept and removed then add up to the count in coins, and the slip says which rolls to open.
 - If the target can't be hit, the nearest possible amount is kept, and the slip says by how much it misses. A tie goes to the amount that leaves a roll sealed, and otherwise to the lower.
 - Entries may be corrected after the reveal. The slip then says so, and gives the first difference too.
-- Changing only tomorrow's target doesn't count as changing the entries.
+- Changing only tomorrow's target doesn't count as changing the entries. Filling in, changing or blanking the terminal's total does.
 - A slip or a record is named for the local date when it's written, with -2, -3 and so on if that name is taken. Each has its own numbers. A slip that can't be saved is still printed.
 - A record is saved only by a run that ends after the reveal and without `w`. It has its heading, the date and time, the five amounts, the difference and any warning about changed entries, worded as on a slip, and nothing else.
 - A record is for the entries as they stand at the end, even if their result was never shown. What was typed but not entered is left out, such as a payout that's waiting for its reason.

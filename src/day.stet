@@ -15,6 +15,8 @@ pub data Day {
   counted: Tally = Tally {},
   payouts: List<Payout> = [],
   sales: List<Sale> = [],
+  // The card terminal's batch total, if the cashier gave it.
+  terminal_total: Amount? = none,
 }
 
 pub fn Sale.paid_by(self, tender: Tender) -> Usd {

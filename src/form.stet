@@ -23,6 +23,7 @@ pub fn Step.is_entry(self) -> Bool { self is :start | :count | :payouts | :sales
 
 pub const opening_row = 0
 pub const target_row = 1
+pub const terminal_row = 2
 
 // Why what was typed can't be entered.
 table Refusal     | message: Str {
@@ -92,7 +93,7 @@ pub fn Form.target(self) -> Amount { @chosen_target else @day.opening }
 
 pub fn Form.row_count(self) -> Size {
   match @step {
-    :start => 2
+    :start => 3
     :count => piece_count
     :payouts => @day.payouts.size + 1
     :sales => @day.sales.size + 1
@@ -104,6 +105,8 @@ pub fn Form.row_count(self) -> Size {
 pub fn Form.is_on_blank_row(self) -> Bool {
   @step is :payouts | :sales and @row + 1 == @row_count()
 }
+
+pub fn Form.is_on_terminal_row(self) -> Bool { @step is :start and @row == terminal_row }
 
 pub fn Form.type_char(edit self, char: Char) {
   @notice.clear()
@@ -176,8 +179,10 @@ pub fn Form.add_payout(edit self) {
   @discard_typed()
 }
 
-// Nothing can be entered before the opening cash or the target is.
-pub fn Form.is_blank(self) -> Bool { not @has_opening and @chosen_target is none }
+// Nothing can be entered before one of the start step's fields is.
+pub fn Form.is_blank(self) -> Bool {
+  not @has_opening and @chosen_target is none and @day.terminal_total is none
+}
 
 pub fn Form.ask_to_quit(edit self) { @is_asking_to_quit = true }
 
@@ -203,6 +208,13 @@ pub fn Form.remove_entry(edit self) {
     payout = @day.payouts.remove(@row)
     @notice = "Removed a payout of {dollars(payout.amount)}. {payout.reason}"
   }
+}
+
+pub fn Form.blank_terminal_total(edit self) {
+  require @is_on_terminal_row()
+
+  @day.terminal_total = none
+  @discard_typed()
 }
 
 pub fn Form.next_step(edit self) {
@@ -296,7 +308,8 @@ fn Form.store_typed(edit self) {
       @day.opening = read_cash(@typed)
       @has_opening = true
     }
-    :start => @chosen_target = read_cash(@typed)
+    :start if @row == target_row => @chosen_target = read_cash(@typed)
+    :start => @day.terminal_total = read_signed(@typed)
     :count => @day.counted.set(Piece.all[@row], read_count(@typed))
     :payouts => @day.payouts[@row].amount = read_payout(@typed)
     :sales => @day.sales[@row].amount = read_sale(@typed)
@@ -309,8 +322,10 @@ fn read_count(text: Str) -> Size {
   fail Refusal.not_a_count
 }
 
+fn read_signed(text: Str) -> Amount { read_amount(text) else fail Refusal.not_an_amount }
+
 fn read_cash(text: Str) -> Amount {
-  amount = read_amount(text) else fail Refusal.not_an_amount
+  amount = read_signed(text)
   if amount < 0 { fail Refusal.negative }
   amount
 }
@@ -322,7 +337,7 @@ fn read_payout(text: Str) -> Amount {
 }
 
 fn read_sale(text: Str) -> Amount {
-  amount = read_amount(text) else fail Refusal.not_an_amount
+  amount = read_signed(text)
   if amount == 0 { fail Refusal.zero }
   amount
 }

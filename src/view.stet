@@ -4,7 +4,7 @@ import extra/tui { Style }
 import ./balance { Balance }
 import ./cash { Kind, Piece }
 import ./closeout { Closeout }
-import ./form { Form, Step, opening_row, target_row }
+import ./form { Form, Step, opening_row, target_row, terminal_row }
 import ./money { Amount, dollars }
 import ./slip
 
@@ -104,10 +104,20 @@ fn start_page(edit form: Form) {
       ui.label("Starting change for tomorrow", width: :fixed(32))
       field(form, target_row, dollars(form.target()), amount_width)
     })
+
+    ui.row(() => {
+      ui.label("Card terminal's total", width: :fixed(32))
+      field(form, terminal_row, form.day.terminal_total.map(dollars) else "", amount_width)
+      ui.label("  optional", style: muted)
+    })
   })
 
   if not form.plan.is_empty() { ui.label("Change plan: {dollars(form.plan.value())}") }
   ui.text("The expected cash stays hidden until the count, payouts and sales are in.", style: muted)
+  if form.is_on_terminal_row() and ui.is_pressed(:char('x'), help: "blank") {
+    form.blank_terminal_total()
+  }
+
   field_keys(edit form)
 }
 

@@ -1,7 +1,8 @@
 // These tests type into the view, which a Session runs with no terminal.
 import ./cash { Tally }
 import ./cashier {
-  Blunder, Correction, Sketch, check_outcome, corrected, excess_cents, follow_deposit, read_advice,
+  Blunder, Correction, Sketch, check_outcome, corrected, excess_cents, follow_deposit, lines_like,
+  read_advice,
 }
 import ./day { Day, Payout, Sale }
 import ./money { Usd, read_amount }
@@ -40,13 +41,14 @@ fn after(keys: Str, plan: Str = "") -> Register {
 }
 
 // These keys open with $150, and reach each step.
+const to_terminal = "150\r\r"
 const to_count = "150\t"
 const to_payouts = "150\t\t"
 const to_sales = "150\t\t\t"
 
 test "tomorrow's target is the opening cash unless it's typed over" {
   expect after("150.25\r").form.target() == 150.25
-  register = after("150\r200\r")
+  register = after("150\r200\r\r")
   expect register.form.day.opening == 150 and register.form.target() == 200
   expect register.form.step == :count
 }
@@ -57,7 +59,7 @@ test "the start step gives the plan's value, if there's a plan" {
 }
 
 test "the opening cash can't be skipped or negative, but can be nothing" {
-  expect after("\r\r").screen.contains("Enter the cash that the drawer opened with.")
+  expect after("\r\r\r").screen.contains("Enter the cash that the drawer opened with.")
   expect after("\r9\t").form.step == :start
   expect after("-5\t").screen.contains("can't be negative")
   expect after("0\t").form.step == :count
@@ -207,7 +209,7 @@ table Key    | sends: Str {
 }
 
 test "no keys get around the question, or break the form" (keys: List<Key>) {
-  var register = after(each("", to_count, to_payouts, short_day)), has_agreed = false
+  var register = after(each("", to_terminal, to_count, to_payouts, short_day)), has_agreed = false
   for key in keys.first_items(60) {
     if key is :yes and register.screen.contains("Reveal the expected cash?") { has_agreed = true }
     register.press(key.sends)
@@ -293,7 +295,9 @@ test "a deposit that doesn't fit on the screen says so, and scrolls" {
 
 // Enters the whole day, and stops on the sales step.
 fn keys_for(day: Day) -> Text {
-  var keys = "{day.opening}\t"
+  var keys = "{day.opening}"
+  if day.terminal_total is some(total) { keys.add("\r\r{total}") }
+  keys.add("\t")
   for piece in Piece.all { keys.add("{day.counted.get(piece)}\r") }
   for payout in day.payouts { keys.add("{payout.amount}\r{payout.reason}\r") }
   keys.add("\t")
@@ -554,6 +558,7 @@ test "any amount is entered to the cent, whether it's typed or pasted" (amount: 
 table Field  | keys: Str            | shortcuts: Str {
   opening    | "150\r\x1b[A"        | "q"
   target     | "150\r"              | "q"
+  terminal   | to_terminal          | "qx"
   count      | to_count             | "q"
   new_payout | to_payouts           | "q"
   old_payout | "150\t\t5\r\r\x1b[A" | "qx"
@@ -669,4 +674,58 @@ fn is_deposit_row(line: Str) -> Bool {
   without_bars(line).words().list().last() is some(word)
     and read_amount(word) is not none
     and word.starts_with("$")
+}
+
+// The card terminal's total
+
+fn Register.terminal_field(self) -> Text {
+  [value] = lines_like("Card terminal's total_optional", @screen) else panic("it isn't shown")
+  value.trim()
+}
+
+test "the terminal's total is blank until it's typed, and may be zero or negative" {
+  (typed, shown) = each(("", ""), ("26.75", "$26.75"), ("0", "$0.00"), ("-$12", "-$12.00"))
+  register = after(to_terminal + typed + up)
+  expect register.terminal_field() == shown
+  expect register.form.day == Day { opening: 150, terminal_total: read_amount(typed) }
+  expect register.form.target() == 150
+  expect after(to_terminal + typed + "\r").form.step == :count
+}
+
+test "the terminal's total is refused like any other amount" {
+  typed = each("1,200", "12.345", "1000000000", "-1000000000")
+  register = after(to_terminal + typed + each("\r", "\t", up))
+  expect register.form.day.terminal_total is none and register.terminal_field() == "{typed}_"
+  expect register.screen.contains("Type dollars and cents")
+}
+
+test "x blanks the terminal's total, along with what was typed over it" {
+  register = after(to_terminal + "10\r{back}{down}{down}" + each("", "5", "1,2\r") + "x")
+  expect register.terminal_field() == "" and register.form == after(to_terminal).form
+  expect register.screen.contains("x blank")
+}
+
+test "x on another row leaves the terminal's total alone" {
+  register = after(to_terminal + "10" + each(up, up + up, "\r\r\r") + "x")
+  expect register.form.day.terminal_total == 10 and register.form.typed == "x"
+}
+
+test "quitting asks first if only the terminal's total has been entered" {
+  register = after("\r\r0{up}" + each("q", "\x03"))
+  expect not register.session.has_quit() and register.screen.contains("Quit without a slip?")
+}
+
+// Goes back from the result, presses the keys on the terminal's total, and returns to the result.
+fn Register.change_terminal_total(edit self, keys: Str) {
+  @press(back.repeat(4) + down + down + keys + "\t".repeat(4))
+}
+
+test "changing the terminal's total after the reveal counts as changing the entries" {
+  (first, second) = each(("7", "x"), ("x", "0"), ("7", "7.01"))
+  var register = after("\r\r{first}{up}{up}" + to_result)
+  shown = copy register.screen
+  register.change_terminal_total(second)
+  expect register.screen.contains("At first: $10.00 short.")
+  register.change_terminal_total(first)
+  expect register.screen == shown and not shown.contains("At first")
 }

@@ -94,7 +94,7 @@ fn main() {
   // that each explain the difference.
   sales = "2424.10 cash\r".repeat(100_000)
   huge_day: List<(Text, Text)> = [
-    ("2181.69\r242000000.01\r" + "999999\r".repeat(19) + "\t", "Paid by"),
+    ("2181.69\r242000000.01\t" + "999999\r".repeat(19) + "\t", "Paid by"),
     ("\x1b[200~{sales}\x1b[201~", "Added 100"),
     ("\ty", "A card sale of $2,424.10 may have been rung up as cash"),
   ]

@@ -42,6 +42,18 @@ pub fn Balance.totals(self) -> List<(Text, Usd)> {
   ]
 }
 
+// Sets the card sales beside the terminal's total, if that was given.
+pub fn Balance.card_line(self) -> Text? {
+  gap = try @day.card_gap()
+  "Card sales are {dollars(@day.sales_by(:card))}, and the terminal has {comparison(gap)}."
+}
+
+fn comparison(gap: Usd) -> Text {
+  if gap == 0 { return "the same" }
+  direction = if gap < 0 { "less" } else { "more" }
+  "{dollars(gap.abs())} {direction}"
+}
+
 pub fn Balance.is_balanced(self) -> Bool { @day.difference() == 0 }
 
 pub fn Balance.verdict(self) -> Text { "The drawer is {standing(@day.difference())}." }

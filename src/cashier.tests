@@ -68,6 +68,10 @@ pub fn expected_cents(day: Day) -> Int {
 
 pub fn excess_cents(day: Day) -> Int { counted_cents(day) - expected_cents(day) }
 
+pub fn card_sale_cents(day: Day) -> Int {
+  day.sales.filter(sale => sale.tender is :card).sum(sale => sale.amount.units)
+}
+
 // Reads "balanced", "$1.00 short" or "$1.00 over" as cents.
 pub fn read_standing(text: Str) -> Int {
   if text == "balanced" { return 0 }
@@ -94,6 +98,32 @@ pub fn check_outcome(text: Str, day: Day, first_day: Day) {
   expect lines_like("The drawer is _.", text).map(read_standing) == [excess_cents(day)]
   firsts = lines_like("Entries changed after the expected cash was shown. At first: _.", text)
   expect firsts.map(read_standing) == if day == first_day { [] } else { [excess_cents(first_day)] }
+}
+
+// Checks that the line about card sales follows the five amounts by itself, and leads to the
+// terminal's total. Without a total, there's no such line.
+pub fn check_card_line(text: Str, day: Day) {
+  found = lines_like("Card sales are _, and the terminal has _.", text)
+  total = day.terminal_total else {
+    expect found == []
+    return
+  }
+
+  [sales, comparison] = found else panic("it should have one line about card sales: {text}")
+  expect read_cents(sales) == card_sale_cents(day)
+  expect read_cents(sales) + read_comparison(comparison) == total.units
+
+  lines = text.lines().map(line => Text(line.trim()))
+  at = lines.find_where(line => line.starts_with("Card sales are")) else panic("it was found")
+  expect lines[at - 2].starts_with("Counted  ") and lines[at - 1] == "" and lines[at + 1] == ""
+}
+
+// Reads "the same", "$1.00 less" or "$1.00 more" as cents.
+fn read_comparison(text: Str) -> Int {
+  if text == "the same" { return 0 }
+  [amount, side] = text.words().list() else panic("it's unknown: {text}")
+  expect read_cents(amount) > 0 and side is "less" | "more"
+  if side == "less" { -read_cents(amount) } else { read_cents(amount) }
 }
 
 // Entries are numbered from 1, as they are on the screen.

@@ -40,6 +40,13 @@ pub fn Day.difference(self) -> Usd {
   @counted.total() - @expected()
 }
 
+// What the terminal has beyond the card sales, if its total was given. This is negative if it has
+// less.
+pub fn Day.card_gap(self) -> Usd? {
+  total = try @terminal_total
+  total - @sales_by(:card)
+}
+
 // The cash that's accounted for, less the cash that came in.
 pub spec fn cents_over(day: Day) -> Int {
   cents_in(day.counted)

@@ -1,6 +1,7 @@
 // These tests run the real main on a simulated machine, with a terminal of its own.
 import file_details
 import extra/tui
+import ./cashier { lines_like }
 import server/scenarios {
   HostProcess, becomes_true, main_host, move_clock, power_loss, read_file, set_disk_fault,
   start_command, write_file,
@@ -596,5 +597,81 @@ test "an empty plan changes neither the form nor the slip" with scenarios {
     write_slip(app)
     expect not app.terminal_output().contains("plan")
     expect read_file("slip-2027-01-06-2.txt") == read_file(first_slip)
+  })
+}
+
+// The card terminal's total. Each day opens with $150, and counts seven $20 and three $5 notes.
+
+const short_day_sales = "5\r10\r"
+
+const short_day_causes: List<Text> = [
+  "A card sale of $10.00 may have been rung up as cash (no. 2).",
+  "Recount the $5 notes: there may be 5, not 3.",
+  "Recount the $10 notes: there may be 1, not 0.",
+  "Recount the rolls of halves: there may be 1, not 0.",
+  "Recount the rolls of quarters: there may be 1, not 0.",
+]
+
+// `total` and `sales` are the keys to press on the terminal's total and on the sales step.
+fn revealed_with(total: Str, sales: Str) -> HostProcess {
+  app = start_command("", has_terminal: true)
+  press(app, "", "Drawer closeout")
+  press(app, "150\r\r{total}\t\r\r7\r\r3\t\t{sales}\ty", "The drawer is")
+  app
+}
+
+// Writes the slip. It and the result step both have these lines, and just these causes.
+fn check_result(app: HostProcess, lines: [Str], causes: [Text]) {
+  shown = screen(app)
+  write_slip(app)
+  saved = read_file(first_slip) else panic("there's no slip")
+  expect saved.contains("Deposit $5.00, and keep $150.00")
+  for text in [shown, saved] {
+    for line in lines { expect text.lines().any(other => other.trim() == line) }
+    expect lines_like("- _", text) == causes
+  }
+}
+
+test "card sales are net of card refunds" with scenarios {
+  at_closing_time(() => {
+    check_result(
+      revealed_with("-12", "5\r8c-20c"),
+      ["Card sales are -$12.00, and the terminal has the same.", "The drawer is balanced."],
+      [],
+    )
+  })
+}
+
+test "a terminal's total of zero isn't blank" with scenarios {
+  at_closing_time(() => {
+    check_result(
+      revealed_with("0", short_day_sales),
+      ["Card sales are $0.00, and the terminal has the same."],
+      short_day_causes,
+    )
+  })
+}
+
+test "a terminal's total that's blanked again leaves the slip as it was" with scenarios {
+  at_closing_time(() => {
+    write_slip(revealed())
+    write_slip(revealed_with("10\r{back}\r\rx", short_day_sales))
+    expect read_file("slip-2027-01-06-2.txt") == read_file(first_slip)
+  })
+}
+
+test "switching the sales that were rung up as cash closes the gap" with scenarios {
+  at_closing_time(() => {
+    app = revealed_with("26.75", "5\r7.35\r11.40\r8c")
+    press(app, "{back}\x1b[A\x1b[A \x1b[A \t", "The drawer is balanced.")
+    check_result(
+      app,
+      [
+        "Card sales are $26.75, and the terminal has the same.",
+        "The drawer is balanced.",
+        "Entries changed after the expected cash was shown. At first: $18.75 short.",
+      ],
+      [],
+    )
   })
 }

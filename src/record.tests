@@ -2,6 +2,7 @@ import ./cash { Tally }
 import ./cashier { Blunder, Sketch, check_outcome, corrected }
 import ./closeout { Closeout }
 import ./day { Day, Payout, Sale }
+import ./money { Usd }
 
 test "the record has the five amounts, the difference and the warning, and nothing else" {
   first_day = Day {
@@ -39,4 +40,10 @@ test "the record gives the right amounts, in the slip's words" (sketch: Sketch, 
     body = record.trim_prefix("UNFINISHED CLOSEOUT\ntoday")
     expect slip.text(Closeout.new(day, first_day, 0), "today").contains(body)
   }
+}
+
+test "the terminal's total isn't in the record" (sketch: Sketch, blunder: Blunder, cents: i32) {
+  (blank, _) = sketch.with_blunder(blunder)
+  day = Day { ..blank, terminal_total: Usd.units(cents) }
+  expect text(Balance.new(day, day), "today") == text(Balance.new(blank, blank), "today")
 }

@@ -41,6 +41,7 @@ fn sections(closeout: Closeout, closed_at: Str, record_name: Text?) -> List<List
     split_table(closeout.split),
     change_order(closeout.order),
     amounts(closeout.balance),
+    card_sales(closeout.balance),
     outcome(closeout),
     payouts(closeout),
     unfinished(record_name),
@@ -176,6 +177,11 @@ fn moved_pieces(order: Order) -> List<Piece> {
 
 pub fn amounts(balance: Balance) -> List<Text> {
   aligned(balance.totals().map(((title, amount)) => [title, dollars(amount)]))
+}
+
+fn card_sales(balance: Balance) -> List<Text> {
+  line = balance.card_line() else return []
+  [line]
 }
 
 pub fn difference(balance: Balance) -> List<Text> {

@@ -1,4 +1,7 @@
-import ./cashier { Blunder, Sketch, cells, check_outcome, corrected, follow_deposit, lines_like }
+import ./cashier {
+  Blunder, Sketch, card_sale_cents, cells, check_card_line, check_outcome, corrected,
+  follow_deposit, lines_like,
+}
 import ./day { Day, Payout, Sale }
 import ./money { Usd }
 import ./owner { Till, cents_held, follow_order, held }
@@ -141,6 +144,25 @@ test "a change that leaves the difference as it was is reported too" {
   expect text(Closeout.new(day, first_day, 0), "today").contains(
     "The drawer is $5.00 short.\nEntries changed after the expected cash was shown. At first: $5.00 short.\n"
   )
+}
+
+test "the terminal's total adds a line that's right to the cent, and changes no amount" (
+  sketch: Sketch,
+  blunder: Blunder,
+  till: Till,
+  gap: i16,
+) {
+  (blank, _) = sketch.with_blunder(blunder)
+  plan = Plan { needs: till.needs() }
+  usual = text(Closeout.new(blank, blank, blank.opening, plan), "today")
+  check_card_line(usual, blank)
+  for cents in [0, 1, -1, Int(gap)] {
+    day = Day { ..blank, terminal_total: Usd.units(card_sale_cents(blank) + cents) }
+    slip = text(Closeout.new(day, day, day.opening, plan), "today")
+    check_card_line(slip, day)
+    check_outcome(slip, day, day)
+    expect slip.cut_text("Card sales are").0 == usual.cut_text("The drawer is").0
+  }
 }
 
 // The change plan. The target is the opening cash, and a semicolon stands for a line break.

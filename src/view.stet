@@ -246,6 +246,7 @@ fn result_page(closeout: Closeout) {
       ui.label("{title.pad_end(16)}{dollars(amount).pad_start(amount_width)}")
     }
   )
+  if closeout.balance.card_line() is some(line) { ui.text(line) }
   ui.column(() => {
     ui.label(
       closeout.balance.verdict(),

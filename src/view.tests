@@ -1,8 +1,8 @@
 // These tests type into the view, which a Session runs with no terminal.
 import ./cash { Tally }
 import ./cashier {
-  Blunder, Correction, Sketch, check_outcome, corrected, excess_cents, follow_deposit, lines_like,
-  read_advice,
+  Blunder, Correction, Sketch, check_card_line, check_outcome, corrected, excess_cents,
+  follow_deposit, lines_like, read_advice,
 }
 import ./day { Day, Payout, Sale }
 import ./money { Usd, read_amount }
@@ -315,12 +315,13 @@ type Secret = opening | payout | sale
 
 type World { register: Register, secret: Text }
 
-fn World.new(secret: Secret, more: Usd) -> World {
+fn World.new(secret: Secret, more: Usd, terminal_total: Amount?) -> World {
   var day = Day {
     opening: 5432.10,
     counted: Tally.of([(:hundred, 65), (:ten, 3), (:dime, 3), (:penny, 1)]),
     payouts: [Payout { amount: 3345.61, reason: "rent" }, Payout { amount: 20, reason: "ice" }],
     sales: [cash(2), cash(4456.82), card(8), cash(5)],
+    terminal_total,
   }
 
   expect excess_cents(day) == 0
@@ -345,8 +346,11 @@ fn World.seen(self) -> List<List<tui.Run>> {
 type Worlds { all: List<World> }
 
 // A simple mistake explains the $10, and none explains the other.
-fn Worlds.new(secret: Secret) -> Worlds {
-  Worlds { all: [World.new(secret, 0), World.new(secret, 10), World.new(secret, -1111.37)] }
+fn Worlds.new(secret: Secret, has_terminal_total: Bool) -> Worlds {
+  // The terminal has $10 more than the card sales, which matches in some worlds and not in others.
+  total: Amount? = if has_terminal_total { 18 } else { none }
+  changes: List<Usd> = [0, 10, -1111.37]
+  Worlds { all: changes.map(more => World.new(secret, more, total)) }
 }
 
 fn Worlds.press(edit self, keys: Str) {
@@ -371,7 +375,7 @@ fn Worlds.send(edit self, event: tui.Event) {
 }
 
 test "no key on any page or dialog before the reveal shows what the entries add up to" {
-  var worlds = Worlds.new(each(Secret.all))
+  var worlds = Worlds.new(each(Secret.all), each(false, true))
   worlds.press(
     each(
       "",
@@ -383,6 +387,7 @@ test "no key on any page or dialog before the reveal shows what the entries add 
       back + "5\r",
       back.repeat(2),
       back.repeat(3),
+      back.repeat(3) + down + down,
     )
   )
   for event in worlds.events() {
@@ -391,8 +396,13 @@ test "no key on any page or dialog before the reveal shows what the entries add 
   }
 }
 
-test "nor does any run of keys" (secret: Secret, steps_back: u8, choices: List<u8>) {
-  var worlds = Worlds.new(secret)
+test "nor does any run of keys" (
+  secret: Secret,
+  has_terminal_total: Bool,
+  steps_back: u8,
+  choices: List<u8>,
+) {
+  var worlds = Worlds.new(secret, has_terminal_total)
   worlds.press(back.repeat(steps_back % 4))
   for choice in choices.first_items(40) {
     events = worlds.events()
@@ -728,4 +738,31 @@ test "changing the terminal's total after the reveal counts as changing the entr
   expect register.screen.contains("At first: $10.00 short.")
   register.change_terminal_total(first)
   expect register.screen == shown and not shown.contains("At first")
+}
+
+test "the line about card sales is for the entries as they stand" (
+  sketch: Sketch,
+  blunder: Blunder,
+  totals: (i32, i32),
+) {
+  (mistaken, correction) = sketch.with_blunder(blunder)
+  var day = Day { ..mistaken, terminal_total: Usd.units(totals.0) }
+  var register = after(keys_for(day) + "\ty")
+  check_card_line(register.screen, day)
+
+  register.correct(correction)
+  day = corrected(day, correction)
+  check_card_line(register.screen, day)
+
+  register.change_terminal_total("{Usd.units(totals.1)}")
+  check_card_line(register.screen, Day { ..day, terminal_total: Usd.units(totals.1) })
+
+  register.change_terminal_total("x")
+  check_card_line(register.screen, Day { ..day, terminal_total: none })
+}
+
+test "a line about card sales that's too long for the screen is wrapped" {
+  day = Day { sales: List.filled(20, card(999_999_999.99)), terminal_total: -999_999_999.99 }
+  expect plain_words(after(keys_for(day) + "\ty").screen)
+    .contains("Card sales are $19,999,999,999.80, and the terminal has $20,999,999,999.79 less.")
 }

@@ -128,6 +128,7 @@ fn read_comparison(text: Str) -> Int {
 
 // Entries are numbered from 1, as they are on the screen.
 pub type Correction =
+  | move_to_card(cents: Int)
   | recount(piece: Piece, more: Int)
   | move_one(from: Piece, to: Piece)
   | switch_tender(number: Int)
@@ -139,6 +140,10 @@ pub type Correction =
 pub fn corrected(day: Day, correction: Correction) -> Day {
   var after = day
   match correction {
+    :move_to_card(cents) => {
+      after.sales.push(Sale { amount: Usd.units(-cents), tender: :cash })
+      after.sales.push(Sale { amount: Usd.units(cents), tender: :card })
+    }
     :recount(piece, more) => after.counted.set(piece, day.counted.get(piece) + more)
     :move_one(from, to) => after = corrected(corrected(day, :recount(from, -1)), :recount(to, 1))
     :switch_tender(number) => {
@@ -159,6 +164,14 @@ pub data Advice { corrections: List<Correction>, unlisted: Int = 0 }
 
 // Fails the test if the sentence is unknown, or says something of an entry that isn't so.
 pub fn read_advice(sentence: Str, day: Day) -> Advice {
+  if blanks("_ sales of _ in all may have been rung up as _.", sentence)
+      is some([really, amount, rung_up]) {
+    expect read_cents(amount) > 0 and "{really} {rung_up}" is "Card cash" | "Cash card"
+    cents = if really == "Card" { read_cents(amount) } else { -read_cents(amount) }
+    expect day.terminal_total?.units == card_sale_cents(day) + cents
+    return Advice { corrections: [:move_to_card(cents)] }
+  }
+
   if blanks("Recount the _: there may be _, not _.", sentence) is some([name, really, count]) {
     piece = piece_named(name)
     expect read_number(count) == day.counted.get(piece)

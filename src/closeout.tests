@@ -1,5 +1,7 @@
 import ./cash { Tally }
-import ./cashier { Blunder, Correction, Sketch, corrected, excess_cents, read_advice }
+import ./cashier {
+  Blunder, Correction, Sketch, card_sale_cents, corrected, excess_cents, read_advice,
+}
 import ./day { Sale }
 
 // Doing what any sentence says, to any entry that it numbers, has to balance the drawer.
@@ -23,6 +25,7 @@ fn check_causes(day: Day) -> List<Correction> {
 // The order that NOTES.md gives.
 fn rank(correction: Correction, day: Day) -> Int {
   match correction {
+    :move_to_card(_) => 0
     :switch_tender(_) => 1
     :remove_sale(_) => 2
     :remove_payout(_) => 3
@@ -78,4 +81,35 @@ test "of many sales that are alike, five are numbered and the rest are counted" 
   }
 
   expect check_causes(day).size == 10
+}
+
+test "sales with the wrong tender are suggested first, in all, and the rest stay as they were" (
+  sketch: Sketch,
+  is_switched: [Bool; 8],
+) {
+  (mistaken, correction) = sketch.with_blunder(:wrong_tender)
+  truth = corrected(mistaken, correction)
+  var blank = truth
+  for at in 0..truth.sales.size {
+    if is_switched[at] { blank = corrected(blank, :switch_tender(at + 1)) }
+  }
+
+  gap = card_sale_cents(truth) - card_sale_cents(blank)
+  first: List<Correction> = if gap == 0 { [] } else { [:move_to_card(gap)] }
+  expect check_causes(Day { ..blank, terminal_total: Usd.units(card_sale_cents(truth)) })
+    == first + check_causes(blank)
+}
+
+test "a gap that doesn't match the difference changes no suggestion" (
+  sketch: Sketch,
+  blunder: Blunder,
+  other: i16,
+) {
+  (blank, _) = sketch.with_blunder(blunder)
+  short = -excess_cents(blank)
+  for gap in [short + 1, short - 1, -short, 0, Int(other)] {
+    if gap == short { continue }
+    day = Day { ..blank, terminal_total: Usd.units(card_sale_cents(blank) + gap) }
+    expect check_causes(day) == check_causes(blank)
+  }
 }

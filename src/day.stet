@@ -55,6 +55,11 @@ pub spec fn cents_over(day: Day) -> Int {
     - day.sales.sum(sale => if sale.tender is :cash { sale.amount.units } else { 0 })
 }
 
+// The card sales, net of card refunds.
+pub spec fn card_cents(day: Day) -> Int {
+  day.sales.sum(sale => if sale.tender is :card { sale.amount.units } else { 0 })
+}
+
 test "cash sales add to the expected cash, payouts and refunds take from it, and cards do neither" {
   day = Day {
     opening: 150,

@@ -675,3 +675,55 @@ test "switching the sales that were rung up as cash closes the gap" with scenari
     )
   })
 }
+
+test "two card sales that were rung up as cash are explained, but only with the terminal's total"
+    with scenarios {
+  at_closing_time(() => {
+    sales = "5\r7.35\r11.40\r8c"
+    if each(true, false) {
+      check_result(
+        revealed_with("26.75", sales),
+        ["Card sales are $8.00, and the terminal has $18.75 more.", "The drawer is $18.75 short."],
+        ["Card sales of $18.75 in all may have been rung up as cash."],
+      )
+      expect not holds(first_slip, "No single")
+    } else {
+      app = revealed_with("", sales)
+      check_result(app, ["No single simple mistake matches that amount."], [])
+      expect not app.terminal_output().contains("Card sales") and not holds(first_slip, "Card")
+    }
+  })
+}
+
+test "so are cash sales that were rung up as card" with scenarios {
+  at_closing_time(() => {
+    check_result(
+      revealed_with("8", "1.85c3.15c8c"),
+      ["Card sales are $13.00, and the terminal has $5.00 less.", "The drawer is $5.00 over."],
+      [
+        "Cash sales of $5.00 in all may have been rung up as card.",
+        "Recount the $5 notes: there may be 2, not 3.",
+      ],
+    )
+  })
+}
+
+test "a total that's added after the reveal is a change, and the record has only the warning"
+    with scenarios {
+  at_closing_time(() => {
+    app = revealed()
+    press(app, back.repeat(4) + "\r\r10\t\t\t\t", "Card sales are")
+    warning = "Entries changed after the expected cash was shown. At first: $10.00 short."
+    if each(true, false) {
+      first: List<Text> = ["Card sales of $10.00 in all may have been rung up as cash."]
+      check_result(
+        app,
+        ["Card sales are $0.00, and the terminal has $10.00 more.", warning],
+        first + short_day_causes,
+      )
+    } else {
+      check_exit(app, :quit)
+      expect read_file(first_record) == "{short_day_record}{warning}\n"
+    }
+  })
+}

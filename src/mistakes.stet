@@ -1,12 +1,14 @@
-// Looks for one simple mistake that would account for the whole difference.
+// Looks for a simple mistake, or a gap in card sales, that would account for the whole difference.
 part proofs/mistakes
 
 import ./cash { Piece }
-import ./day { Day, Payout, Sale, cents_over }
-import ./money { Amount, Usd }
+import ./day { Day, Payout, Sale, card_cents, cents_over }
+import ./money { Amount, Usd, largest_amount }
 
 // Sales and payouts are named by their positions in the day's lists.
 pub type Mistake =
+  // Sales that come to `gap` have the wrong tender. It's negative if they were rung up as card.
+  | card_gap(gap: Usd)
   // `missed` is negative if too many were counted.
   | miscount(piece: Piece, missed: Int)
   | mixed_up(counted_as: Piece, really: Piece)
@@ -47,6 +49,7 @@ pub fn mended(day: Day, mistake: Mistake) -> Day {
 
   var fixed = day
   match mistake {
+    :card_gap(gap) => fixed.sales += moves_to_card(gap)
     :miscount(piece, missed) => fixed.counted.set(piece, fixed.counted.get(piece) + missed)
     :mixed_up(counted_as, really) => {
       fixed.counted.set(counted_as, fixed.counted.get(counted_as) - 1)
@@ -62,10 +65,26 @@ pub fn mended(day: Day, mistake: Mistake) -> Day {
   fixed
 }
 
+// A gap doesn't say which sales are wrong, so it's mended by entries that take it off the cash
+// sales and put it on the card sales. It may be more than one entry can hold.
+fn moves_to_card(gap: Usd) -> List<Sale> {
+  var moves = List<Sale>(), left = gap
+  while left != 0 {
+    amount: Amount = max(-largest_amount, min(left, largest_amount))
+    moves.push(Sale { amount: -amount, tender: :cash })
+    moves.push(Sale { amount, tender: :card })
+    left -= amount
+  }
+
+  moves
+}
+
 // The mistakes that NOTES.md promises to look for. This has to stay apart from `candidates` and
 // `is_possible`, or a slip in those could narrow the promise too.
 pub spec fn is_simple(mistake: Mistake, day: Day) -> Bool {
   match mistake {
+    :card_gap(gap) =>
+      day.terminal_total is some(total) and card_cents(day) + gap.units == total.units
     :miscount(piece, missed) => {
       count = day.counted.get(piece)
       1 <= missed.abs() <= (if count > 0 { 3 } else { 1 }) and 0 <= count + missed <= Size.largest()
@@ -103,6 +122,7 @@ spec fn is_swap_at(really: Amount, typed: Amount, place: Int) -> Bool {
 // A mistake can only be about something that was entered.
 pub fn is_possible(mistake: Mistake, day: Day) -> Bool {
   match mistake {
+    :card_gap(gap) => day.card_gap() == gap
     :miscount(piece, missed) => can_change(piece, missed, day)
     :mixed_up(counted_as, really) => can_change(counted_as, -1, day) and can_change(really, 1, day)
     :wrong_tender(at) | :mistyped_sale(at, _) => at < day.sales.size
@@ -121,6 +141,7 @@ fn effect_of_mending(mistake: Mistake, day: Day) -> Usd {
   claim cents_over(mended(day, mistake)) == cents_over(day) + result.units
 
   match mistake {
+    :card_gap(gap) => gap
     :miscount(piece, missed) => piece.value * missed
     :mixed_up(counted_as, really) => really.value - counted_as.value
     :wrong_tender(at) => day.sales[at].paid_by(:cash) - day.sales[at].paid_by(:card)
@@ -135,8 +156,8 @@ fn effect_of_mending(mistake: Mistake, day: Day) -> Usd {
   }
 }
 
-// An entry that matches the difference is better evidence than a piece that does, and a piece that
-// was counted as 0 comes last.
+// A terminal's total that matches the difference is the best evidence. An entry that does is better
+// than a piece, and a piece that was counted as 0 comes last.
 fn candidates(day: Day) -> List<Mistake> {
   claim every mistake: Mistake {
     if is_simple(mistake, day) { result.has(mistake) }
@@ -152,6 +173,7 @@ fn candidates(day: Day) -> List<Mistake> {
   }
 
   groups = [
+    card_gaps(day),
     wrong_entries(day),
     miscounts(present, 1),
     mix_ups(present, present),
@@ -179,6 +201,11 @@ fn joined(groups: [List<Mistake>]) -> List<Mistake> {
   var mistakes = List<Mistake>()
   for group in groups { mistakes.extend(group) }
   mistakes
+}
+
+fn card_gaps(day: Day) -> List<Mistake> {
+  gap = day.card_gap() else return []
+  [:card_gap(gap)]
 }
 
 fn wrong_entries(day: Day) -> List<Mistake> {

@@ -80,6 +80,32 @@ test "a swap is found when it put a zero first, as when 50.00 is typed as 05.00"
   expect explanations(day_off_by(-270, payouts: [35])) == [:mistyped_payout(0, 305)]
 }
 
+test "a gap in card sales is a cause only if closing it balances the drawer" {
+  short = day_off_by(-18.75, sales: [cash(7.35), cash(11.40), card(8)])
+  expect explanations(Day { ..short, terminal_total: 26.75 }) == [:card_gap(18.75)]
+
+  // These are a cent off, only a part of it, the wrong way round, and no gap at all.
+  totals: List<Amount> = [26.74, 26.76, 15.35, -10.75, 8]
+  for total in totals {
+    expect explanations(Day { ..short, terminal_total: total }) == []
+  }
+
+  balanced = day_off_by(0, sales: short.sales)
+  for total in totals {
+    expect explanations(Day { ..balanced, terminal_total: total }) == []
+  }
+}
+
+test "a gap can be more than one entry holds, and more than was rung up with that tender" {
+  most: Amount = 999_999_999.99
+  day = Day { sales: [cash(-most), cash(-most), card(most)], terminal_total: -most }
+  expect explanations(day) == [:card_gap(-1_999_999_999.98)]
+  fixed = mended(day, explanations(day)[0])
+  expect fixed.difference() == 0 and fixed.card_gap() == 0
+
+  expect explanations(Day { opening: 7.77, terminal_total: 7.77 }) == [:card_gap(7.77)]
+}
+
 type Few = Int where 0 <= it <= 3
 
 test "a piece that's miscounted by one is always found" (

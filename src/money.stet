@@ -2,8 +2,11 @@
 
 pub type Usd = Decimal(2)
 
-// An amount that's typed in. The range keeps totals far from overflowing.
-pub type Amount = Usd where -999_999_999.99 <= it <= 999_999_999.99
+// This keeps totals far from overflowing.
+pub const largest_amount: Usd = 999_999_999.99
+
+// An amount that's typed in.
+pub type Amount = Usd where -largest_amount <= it <= largest_amount
 
 // Reads dollars, with up to two decimal places, and with or without a dollar sign. It refuses 12,50
 // and 1.500, which mean different amounts to different people.

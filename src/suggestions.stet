@@ -21,6 +21,9 @@ pub fn describe(found: [Mistake], day: Day) -> List<Text> {
 
 fn sentence(mistake: Mistake, day: Day) -> Text {
   match mistake {
+    :card_gap(gap) if gap > 0 =>
+      "Card sales of {unsigned(gap)} in all may have been rung up as cash"
+    :card_gap(gap) => "Cash sales of {unsigned(gap)} in all may have been rung up as card"
     :miscount(piece, missed) => {
       count = day.counted.get(piece)
       "Recount the {piece.plural()}: there may be {count + missed}, not {count}"
@@ -50,7 +53,7 @@ fn unsigned(amount: Usd) -> Text { dollars(amount.abs()) }
 
 fn entry_position(mistake: Mistake) -> Size? {
   match mistake {
-    :miscount(_, _) | :mixed_up(_, _) => none
+    :card_gap(_) | :miscount(_, _) | :mixed_up(_, _) => none
     :wrong_tender(at) | :repeated_sale(at) | :mistyped_sale(at, _) => at
     :unpaid_payout(at) | :mistyped_payout(at, _) => at
   }

@@ -12,6 +12,8 @@ fn sample_day() -> Day {
 
 test "each kind of mistake says what to check" {
   found: List<Mistake> = [
+    :card_gap(18.75),
+    :card_gap(-5),
     :miscount(:quarter_roll, 1),
     :miscount(:twenty, -2),
     :mixed_up(:twenty, :ten),
@@ -23,6 +25,8 @@ test "each kind of mistake says what to check" {
     :mistyped_payout(0, 12.45),
   ]
   expect describe(found, sample_day()) == [
+    "Card sales of $18.75 in all may have been rung up as cash.",
+    "Cash sales of $5.00 in all may have been rung up as card.",
     "Recount the rolls of quarters: there may be 3, not 2.",
     "Recount the $20 notes: there may be 2, not 4.",
     "One of the $20 notes may belong with the $10 notes.",

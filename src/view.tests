@@ -1,8 +1,8 @@
 // These tests type into the view, which a Session runs with no terminal.
 import ./cash { Tally }
 import ./cashier {
-  Blunder, Correction, Sketch, check_card_line, check_outcome, corrected, excess_cents,
-  follow_deposit, lines_like, read_advice,
+  Blunder, Correction, Sketch, card_sale_cents, check_card_line, check_outcome, corrected,
+  excess_cents, follow_deposit, lines_like, read_advice,
 }
 import ./day { Day, Payout, Sale }
 import ./money { Usd, read_amount }
@@ -413,6 +413,7 @@ test "nor does any run of keys" (
 // Goes back from the result, makes the correction, and returns to the result.
 fn Register.correct(edit self, correction: Correction) {
   match correction {
+    :move_to_card(cents) => @press("{back}{Usd.units(-cents)}\r{Usd.units(cents)}c\t")
     :recount(piece, more) => @recount(piece, more)
     :move_one(from, to) => {
       @recount(from, -1)
@@ -452,8 +453,14 @@ test "doing what a suggestion says, by the keys, balances the drawer" (
   sketch: Sketch,
   blunder: Blunder,
   choice: u8,
+  has_terminal_total: Bool,
 ) {
-  (day, _) = sketch.with_blunder(blunder)
+  (mistaken, wanted) = sketch.with_blunder(blunder)
+  var day = copy mistaken
+  if has_terminal_total {
+    day.terminal_total = Usd.units(card_sale_cents(corrected(mistaken, wanted)))
+  }
+
   var register = after(keys_for(day) + "\ty")
   expect register.form.day == day
   check_outcome(register.screen, day, day)

@@ -1,5 +1,5 @@
 // Closes out an ordinary day and a huge one in the built program, PROGRAM, on a terminal of its
-// own, with and without a change plan, and leaves others unfinished.
+// own, with and without a change plan or a card total, and leaves others unfinished.
 import exec
 import io
 import net
@@ -72,10 +72,10 @@ fn close_terminal(steps: [(Text, Text)]) {
   if exec.wait_for_end(register.child) != :killed(1) { panic("it didn't end by the hangup") }
 }
 
-fn check_records(text: Str, wanted: Int) {
-  names = io.list_names(".").filter(name => name.starts_with("unfinished-"))
+fn check_saved(prefix: Str, text: Str, wanted: Int) {
+  names = io.list_names(".").filter(name => name.starts_with(prefix))
   found = names.count(name => io.read_text("./{name}").contains(text))
-  if found != wanted { panic("{found} records say {text}, and not {wanted}") }
+  if found != wanted { panic("{found} files say {text}, and not {wanted}") }
 }
 
 fn main() {
@@ -88,7 +88,11 @@ fn main() {
   short_day: List<(Text, Text)> = [("150\t\r\r7\r\r3\t\t5\r10\r\ty", "$10.00 short")]
   terminate(short_day)
   close_terminal(short_day)
-  check_records("Expected cash  $165.00\nCounted        $155.00\n\nThe drawer is $10.00 short.", 2)
+  check_saved(
+    "unfinished-",
+    "Expected cash  $165.00\nCounted        $155.00\n\nThe drawer is $10.00 short.",
+    2,
+  )
 
   // This has the largest count of every piece, a target that takes most of them, and 100,000 sales
   // that each explain the difference.
@@ -102,7 +106,26 @@ fn main() {
     huge_day + [("\t", "Deposit $409,757.58, and keep $242,000,000.01"), ("w", "Saved as ./slip-")]
   )
   terminate(huge_day)
-  check_records("The drawer is $2,424.10 short.", 1)
+  check_saved("unfinished-", "The drawer is $2,424.10 short.", 1)
+
+  // The terminal has the least that can be typed, and 100,000 card sales are far above it.
+  card_sales = "999999999.99 card\r".repeat(100_000)
+  close_out([
+    ("0\r\r-999999999.99\r" + "999999\r".repeat(19) + "\t", "Paid by"),
+    ("\x1b[200~{card_sales}\x1b[201~", "Added 100"),
+    ("\ty", "Card sales are $99,999,999,999,000.00, and the terminal has"),
+    ("\tw", "Saved as ./slip-"),
+  ])
+  check_saved("slip-", "and the terminal has $100,000,999,998,999.99 less.", 1)
+
+  // On the huge day, a gap that matches comes ahead of all those sales.
+  close_out(
+    huge_day + [
+      ("\x1b[Z".repeat(4) + "\r\r2424.10\t\t\t\t", "Card sales of $2,424.10 in all"),
+      ("\tw", "Saved as ./slip-"),
+    ]
+  )
+  check_saved("slip-", "to the cent:\n- Card sales of $2,424.10 in all", 1)
 
   // The largest plan. With the coins first, every choice between loose and rolled ones stays open.
   coins = ["pennies", "nickels", "dimes", "quarters", "halves", "$1 coins"]

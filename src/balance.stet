@@ -1,6 +1,6 @@
 // How the count compares with the expected cash, and the words for that.
 import ./cash { cents_in }
-import ./day { Day, cents_over }
+import ./day { Day, card_cents, cents_over }
 import ./money { Usd, dollars }
 
 pub type Balance {
@@ -44,6 +44,21 @@ pub fn Balance.totals(self) -> List<(Text, Usd)> {
 
 // Sets the card sales beside the terminal's total, if that was given.
 pub fn Balance.card_line(self) -> Text? {
+  claim (result is none) == (@day.terminal_total is none)
+
+  // Both of its amounts are right to the cent, and so is which side has more.
+  claim if @day.terminal_total is some(total) and @day.sales_by(:card) returns sales {
+    sales.units == card_cents(@day)
+      and result
+        == if total == sales {
+          "Card sales are {dollars(sales)}, and the terminal has the same."
+        } else if total > sales {
+          "Card sales are {dollars(sales)}, and the terminal has {dollars(total - sales)} more."
+        } else {
+          "Card sales are {dollars(sales)}, and the terminal has {dollars(sales - total)} less."
+        }
+  }
+
   gap = try @day.card_gap()
   "Card sales are {dollars(@day.sales_by(:card))}, and the terminal has {comparison(gap)}."
 }

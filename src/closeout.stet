@@ -46,6 +46,26 @@ pub fn Closeout.new(day: Day, first_day: Day, target: Usd, plan: Plan = Plan {})
   }
 }
 
+// The terminal's total changes none of the five amounts, the difference, the deposit or the order.
+pub proof fn terminal_total_changes_no_cash(
+  day: Day,
+  first_day: Day,
+  other: Day,
+  other_first_day: Day,
+  target: Usd,
+  plan: Plan,
+) {
+  require other == Day { ..day, terminal_total: other.terminal_total } and target >= 0
+
+  claim if Closeout.new(day, first_day, target, plan) returns a
+      and Closeout.new(other, other_first_day, target, plan) returns b {
+    a.balance.totals() == b.balance.totals()
+      and a.balance.verdict() == b.balance.verdict()
+      and a.split == b.split
+      and a.order == b.order
+  }
+}
+
 fn causes_of(day: Day) -> List<Text> { suggestions.describe(mistakes.explanations(day), day) }
 
 // What to say above the causes. A drawer that balances has none.

@@ -43,6 +43,12 @@ pub fn Day.difference(self) -> Usd {
 // What the terminal has beyond the card sales, if its total was given. This is negative if it has
 // less.
 pub fn Day.card_gap(self) -> Usd? {
+  claim if @terminal_total is some(total) {
+    result is some(gap) and card_cents(self) + gap.units == total.units
+  } else {
+    result is none
+  }
+
   total = try @terminal_total
   total - @sales_by(:card)
 }

@@ -212,6 +212,7 @@ pub fn Form.remove_entry(edit self) {
 
 pub fn Form.blank_terminal_total(edit self) {
   require @is_on_terminal_row()
+  claim @day == Day { ..old @day, terminal_total: none } and @target() == (old self).target()
 
   @day.terminal_total = none
   @discard_typed()
@@ -300,6 +301,12 @@ fn Form.leave_row(edit self) -> Bool {
 fn Form.refuse(edit self, refusal: Refusal) { @notice = refusal.message }
 
 fn Form.store_typed(edit self) {
+  // What's typed as the terminal's total reaches no other entry, and not tomorrow's target.
+  claim if (old self).is_on_terminal_row() {
+    @day == Day { ..old @day, terminal_total: @day.terminal_total }
+      and @target() == (old self).target()
+  }
+
   // A new entry needs its tender or its reason, and moving away gives neither.
   if @is_on_blank_row() { fail Refusal.unfinished }
 

@@ -27,6 +27,13 @@ pub fn explanations(day: Day) -> List<Mistake> {
 
   claim if cents_over(day) == 0 { result.is_empty() }
 
+  // Mending a gap leaves the card sales at the terminal's total.
+  claim every mistake in result {
+    if mistake is :card_gap(_) {
+      day.terminal_total?.units == card_cents(mended(day, mistake))
+    }
+  }
+
   // No simple mistake that would balance the drawer is left out.
   claim every mistake: Mistake {
     if is_simple(mistake, day) and cents_over(day) != 0 and cents_over(mended(day, mistake)) == 0 {
@@ -68,6 +75,10 @@ pub fn mended(day: Day, mistake: Mistake) -> Day {
 // A gap doesn't say which sales are wrong, so it's mended by entries that take it off the cash
 // sales and put it on the card sales. It may be more than one entry can hold.
 fn moves_to_card(gap: Usd) -> List<Sale> {
+  claim never panics
+  claim result.sum(sale => if sale.tender is :cash { sale.amount.units } else { 0 }) == -gap.units
+  claim result.sum(sale => if sale.tender is :card { sale.amount.units } else { 0 }) == gap.units
+
   var moves = List<Sale>(), left = gap
   while left != 0 {
     amount: Amount = max(-largest_amount, min(left, largest_amount))

@@ -30,6 +30,11 @@ fn sections(closeout: Closeout, closed_at: Str, record_name: Text?) -> List<List
     result.any(lines => lines.has(warning))
   }
 
+  // The line about card sales comes right after the five amounts.
+  claim if closeout.balance.card_line() is some(line) {
+    result[4] == amounts(closeout.balance) and result[5] == [line]
+  }
+
   // They learn of an unfinished closeout too, just above where they sign.
   claim if record_name is some(name) {
     result[result.size - 2] == ["Another closeout was left unfinished today: see {name}."]

@@ -10,7 +10,7 @@ It's laid out for a terminal of 80 by 24 or more, and the last line lists the ke
 
 | Step | What to do |
 |-|-|
-| Start | Type the opening cash, and tomorrow's target if it's different. |
+| Start | Type the opening cash, tomorrow's target if it's different, and the card terminal's total if you have it. |
 | Count | Type how many there are of each note, loose coin and roll, each with Enter. |
 | Payouts | Type an amount and Enter, then its reason and Enter. |
 | Sales | Type an amount, then Enter for cash or `c` for card. A refund is negative. Or paste lines like `12.50 cash`. |
@@ -20,6 +20,21 @@ It's laid out for a terminal of 80 by 24 or more, and the last line lists the ke
 Tab goes to the next step, Shift-Tab goes back, and `q` quits. To correct an entry, move to it with Up and Down, and type over it. In a list, `x` removes an entry, and Space switches a sale between cash and card.
 
 To try it, type `150` Tab, Enter Enter `7` Enter Enter `3` Tab, Tab, `5` Enter `10` Enter Tab `y`. The drawer is $10.00 short, and the first suggestion is that the $10.00 sale was really paid by card. Tab and `w` then write a slip that deposits $5.00.
+
+## The card terminal's total
+The Start step's third field is for the card terminal's batch total. It's optional, and `x` blanks it again. It's typed like the other amounts, and may be zero or negative. Changing it after the reveal counts as changing the entries.
+
+To try it, type `150` Enter Enter `26.75` Tab, Enter Enter `7` Enter Enter `3` Tab, Tab, `5` Enter `7.35` Enter `11.40` Enter `8` `c` Tab `y`. The Result step and the slip have this below the five amounts:
+
+    Card sales are $8.00, and the terminal has $18.75 more.
+
+    The drawer is $18.75 short.
+    Any one of these would explain it to the cent:
+    - Card sales of $18.75 in all may have been rung up as cash.
+
+Go back and switch sales 2 and 3 to card. The drawer then balances, and the line says `Card sales are $26.75, and the terminal has the same.`
+
+Card sales are net of card refunds. A gap is suggested as a cause only when it matches the difference to the cent, and the form doesn't say which sales make it up. The total never changes the expected cash, the difference, the deposit or the change order, and a record doesn't have the line.
 
 ## A change plan
 To have a say in the starting change, put change-plan.txt in the slip's folder. Each line is the least that you want of a note or coin, most important first:
@@ -63,10 +78,12 @@ Each of these holds for every input, and says where its proof stops.
 - **A plan changes no amount.** With any plan, the amount kept, the amount deposited and the rolls to open are the same as with none. With an empty plan, so is every piece. That its lines get as much as they can, in order, is only tested.
 - **A change order is an even swap.** It gets exactly the value that it gives. It gives only notes that are kept, and none that a line of the plan needs. The rows of its table have those numbers, and each column is worth the whole swap. What it buys, which spare notes it gives, the lines about what's missing, and reading the plan from its file are only tested.
 - **The difference** is the counted cash plus the payouts, less the opening cash and the cash sales. Of the five amounts above it, the first three add up to the expected cash, and the count is off from that by the difference. Its wording as short or over is only tested.
-- **Suggestions.** Mending any one mistake that's found brings the difference to exactly zero. If the drawer doesn't balance, every mistake of the kinds in NOTES.md that would do so is found. Putting them into sentences is only tested.
+- **The line about card sales.** A result has one exactly when there's a terminal's total. It gives the net card sales of the current entries, and exactly how much more or less the terminal has. Writing an amount as text, and drawing the line, are only tested.
+- **The terminal's total changes no cash.** Two days that differ only in it have the same five amounts, difference, pieces kept and removed, and change order. Storing or blanking it changes no other entry, nor the target. That the keys lead there is only tested.
+- **Suggestions.** Mending any one mistake that's found brings the difference to exactly zero. For a gap in card sales, mending means moving that amount between the cash and card sales, and that also brings the card sales to the terminal's total. It isn't checked that some of the listed sales add up to the gap. If the drawer doesn't balance, every mistake of the kinds in NOTES.md that would do so is found. Their order, and putting them into sentences, are only tested.
 - **The reveal.** The form holds no result during the steps that take entries, and has none until the sales step has been left with a `y`. The compiler also keeps the view from calling the functions that add up the expected cash. The view can still read the entries, so that it doesn't add them up itself is only tested.
 - **A result is never stale.** Its causes are those of the current entries, and its starting change is for the current count and target. Its order is for that starting change and the form's plan. It has a first difference exactly when the entries differ from those that were first revealed, and that's the difference of those first entries.
-- **The slip.** Its sections include the deposit table, the change order, the difference, and a warning whenever there's a first difference. Their wording, and joining them into one text, are only tested. The text that's saved and printed is the slip of the result that was accepted.
+- **The slip.** Its sections include the deposit table, the change order, any line about card sales, the difference, and a warning whenever there's a first difference. Their wording, and joining them into one text, are only tested. The text that's saved and printed is the slip of the result that was accepted.
 - **The record.** When the form returns, the program tries to save a record exactly if the expected cash was revealed and no slip was asked for, and then logs a line. The record is for the entries as they stand, and its sections include the difference, and a warning whenever they differ from those that were first revealed. That each way of leaving makes the form return, the record's name and wording, and what the logged line says are only tested.
 - **The line about a record.** If the program finds a record, the slip's section before the last is the line that names it. That it looks for the right name in the right folder is only tested.
 - **Saving.** The program writes slips and records, and nothing else, only through a call that refuses an existing file. A closeout ends in success only if that call succeeded, and reports an error if it didn't. That call is the library's, and on a disk with neither hard links nor an exclusive rename, two registers that save at the same instant could get past it.
@@ -74,14 +91,14 @@ Each of these holds for every input, and says where its proof stops.
 ## What's only tested
 The tests read the program's words as a cashier would, with arithmetic of their own (src/cashier.tests and src/owner.tests).
 
-- **No screen before the reveal gives the totals away.** Registers that differ in one entry, so that they balance, are short and are over, get the same keys. They have to show the same text and colors, apart from that entry. This tries every key on every page and dialog, and drawn runs of keys.
+- **No screen before the reveal gives the totals away.** Registers that differ in one entry, so that they balance, are short and are over, get the same keys. They have to show the same text and colors, apart from that entry. This tries every key on every page and dialog, and drawn runs of keys, with and without a terminal's total.
 - **Doing what a sentence says balances the drawer,** for each entry that it numbers, on drawn days with each kind of mistake. That's also done by the keys. The order of the sentences is checked too.
 - **Doing what the slip or the deposit step says** uses up the drawer and comes to the totals that it gives, on drawn drawers.
-- The slip and the result step give the right expected cash, difference and first difference, on drawn days.
+- The slip and the result step give the right expected cash, difference, first difference and line about card sales, on drawn days. A gap in card sales leaves the other suggestions as they were.
 - A roll is opened only when it's needed, and ties go as NOTES.md says, compared with trying everything on small drawers. That the change is a useful mix has only examples.
 - **The plan's lines get as much as they can, and the order is the one that its rules give,** compared with trying everything on small drawers. The order and what's still missing are read back from the slip. Long orders can be scrolled through at 80 by 24.
 - **Each way of leaving saves the record,** from every step and dialog, and even if another Ctrl-C or a signal comes while it's being saved. Before the reveal, none saves anything. SIGTERM and a closed terminal are tried in the built program too.
-- The record gives the right amounts in the slip's words, on drawn days.
+- The record gives the right amounts in the slip's words, and nothing of the terminal's total, on drawn days.
 - A kill, a power loss or a failing disk leaves an earlier slip or record alone, and the new one whole or absent. Registers that close or are left at once each get their own.
 - The keys, and the reading of typed and pasted amounts. Every character is tried in every sort of field, and none may be skipped. Going on after Ctrl-C has to change nothing.
 

@@ -478,7 +478,20 @@ test "doing what a suggestion says, by the keys, balances the drawer" (
   register.correct(correction)
   expect register.form.day == corrected(day, correction)
   expect register.screen.contains("The drawer is balanced.")
-  check_outcome(register.screen, register.form.day, day)
+  check_outcome(register.with_warning_unwrapped(), register.form.day, day)
+}
+
+// With a first difference of $100,000 or more, the warning's last word can be on the next line.
+fn Register.with_warning_unwrapped(self) -> Text {
+  @screen.replace("\n short.", " short.").replace("\n over.", " over.")
+}
+
+test "a warning that's too long for the screen is wrapped" {
+  day = each(Day { opening: 180_000 }, Day { sales: [cash(-2_000_000)] })
+  var register = after(keys_for(day) + "\ty")
+  register.press("{back}1\r\t")
+  expect register.with_warning_unwrapped() != register.screen
+  check_outcome(register.with_warning_unwrapped(), register.form.day, day)
 }
 
 test "causes that don't fit on the screen can all be scrolled to" {

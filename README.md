@@ -71,22 +71,22 @@ This can't catch everything:
 - **After `w` there's no record,** even if the slip can't be saved, or a signal stops the program while it's saving.
 
 ## What's proved
-Each of these holds for every input, and says where its proof stops.
+These rules hold for every input, but the proofs stop short of what you type and read. Reading the keys and the plan's file, what each piece is worth, and drawing the screen are only tested. So is putting the results into words, including which amount goes into which sentence, as in `Deposit $5.00, and keep $150.00` or `The drawer is $10.00 short.` The rules say where a table or a line is proved too.
 
-- **Kept and removed.** For every denomination, the pieces kept and the pieces removed add up to the count, and so do their values. If a roll has to be opened, this holds for that coin's rolled and loose coins together. The deposit table has a row with those numbers for each piece that the drawer then has, and its rows add up to its totals. Writing a number as text, lining up the columns and drawing them are only tested.
-- **The starting change.** No other choice of notes and coins from the drawer is nearer to the target, even with rolls opened. So it's exact whenever it can be. What each piece is worth is only tested.
-- **A plan changes no amount.** With any plan, the amount kept, the amount deposited and the rolls to open are the same as with none. With an empty plan, so is every piece. That its lines get as much as they can, in order, is only tested.
-- **A change order is an even swap.** It gets exactly the value that it gives. It gives only notes that are kept, and none that a line of the plan needs. The rows of its table have those numbers, and each column is worth the whole swap. What it buys, which spare notes it gives, the lines about what's missing, and reading the plan from its file are only tested.
-- **The difference** is the counted cash plus the payouts, less the opening cash and the cash sales. Of the five amounts above it, the first three add up to the expected cash, and the count is off from that by the difference. Its wording as short or over is only tested.
-- **The line about card sales.** A result has one exactly when there's a terminal's total. It gives the net card sales of the current entries, and exactly how much more or less the terminal has. Writing an amount as text, and drawing the line, are only tested.
-- **The terminal's total changes no cash.** Two days that differ only in it have the same five amounts, difference, pieces kept and removed, and change order. Storing or blanking it changes no other entry, nor the target. That the keys lead there is only tested.
-- **Suggestions.** Mending any one mistake that's found brings the difference to exactly zero. For a gap in card sales, mending means moving that amount between the cash and card sales, and that also brings the card sales to the terminal's total. It isn't checked that some of the listed sales add up to the gap. If the drawer doesn't balance, every mistake of the kinds in NOTES.md that would do so is found. Their order, and putting them into sentences, are only tested.
-- **The reveal.** The form holds no result during the steps that take entries, and has none until the sales step has been left with a `y`. The compiler also keeps the view from calling the functions that add up the expected cash. The view can still read the entries, so that it doesn't add them up itself is only tested.
-- **A result is never stale.** Its causes are those of the current entries, and its starting change is for the current count and target. Its order is for that starting change and the form's plan. It has a first difference exactly when the entries differ from those that were first revealed, and that's the difference of those first entries.
-- **The slip.** Its sections include the deposit table, the change order, any line about card sales, the difference, and a warning whenever there's a first difference. Their wording, and joining them into one text, are only tested. The text that's saved and printed is the slip of the result that was accepted.
-- **The record.** When the form returns, the program tries to save a record exactly if the expected cash was revealed and no slip was asked for, and then logs a line. The record is for the entries as they stand, and its sections include the difference, and a warning whenever they differ from those that were first revealed. That each way of leaving makes the form return, the record's name and wording, and what the logged line says are only tested.
-- **The line about a record.** If the program finds a record, the slip's section before the last is the line that names it. That it looks for the right name in the right folder is only tested.
-- **Saving.** The program writes slips and records, and nothing else, only through a call that refuses an existing file. A closeout ends in success only if that call succeeded, and reports an error if it didn't. That call is the library's, and on a disk with neither hard links nor an exclusive rename, two registers that save at the same instant could get past it.
+- **Kept and removed.** For every denomination, the pieces kept and the pieces removed add up to the count, and so do their values. If a roll has to be opened, this holds for that coin's rolled and loose coins together. The deposit table has a row with those numbers for each piece in the drawer, and its rows add up to its totals. That the slip names the right rolls to open is only tested.
+- **The starting change.** No other choice of notes and coins from the drawer is nearer to the target, even with rolls opened. So it's exact whenever it can be.
+- **A plan changes no amount.** With any plan, the amount kept, the amount deposited and the rolls to open are the same as with none. An empty plan changes no piece either. That each line of a plan gets as much as it can, in order, is only tested.
+- **A change order is an even swap.** It gets exactly the value that it gives, and gives only kept notes that the plan doesn't need. Its table has those numbers, and each column is worth the whole swap. What it buys, which spare notes it gives, and what it says is still missing are only tested.
+- **The difference** is the counted cash plus the payouts, less the opening cash and the cash sales. Of the five amounts above it, the first three add up to the expected cash, and the count is off from that by the difference.
+- **The line about card sales.** A result has one exactly when there's a terminal's total. Its words give the current card sales, net of refunds, and exactly how much more or less the terminal has. Writing an amount as dollars and cents is only tested.
+- **The terminal's total changes no cash.** Two days that differ only in it have the same five amounts, difference, pieces kept and removed, and change order. Entering or blanking it changes no other entry, nor the target.
+- **Suggestions.** Mending any one mistake that's found balances the drawer to the cent. If the drawer doesn't balance, every such mistake of the kinds in NOTES.md is found. That each is then shown, and in what order, is only tested. Mending a gap in card sales means moving that amount between cash and card, which also brings the card sales to the terminal's total. There may be no listed sales that add up to it.
+- **The reveal.** The form has no result until you leave the Sales step with a `y`, and none while you're on a step that takes entries. The screen's code can't call the functions that add up the expected cash. That it doesn't add up the entries itself is only tested.
+- **A result is never stale.** Its suggestions, starting change and change order are for the current entries, target and plan. It has a warning about changed entries exactly when they differ from those that were first revealed, and it keeps the difference of those first entries.
+- **The slip** that's saved and printed is for the result that you accepted. It has the deposit table, the difference, any line about card sales and any warning about changed entries. It also has a place for the change order, but that an order always appears there is only tested.
+- **The record.** When the form ends, the program tries to save a record exactly if the expected cash was revealed and no slip was asked for. The record is for the entries as they stand, and has the difference and any warning about changed entries. That a signal or a closed terminal ends the form in this way, the record's name, and saying whether it was saved are only tested.
+- **The line about a record.** If the program finds a record, the slip names it. That it looks for the right name in the right folder is only tested.
+- **Saving.** The program writes no files but slips and records, and only through a library call that refuses an existing file. A closeout ends in success only if its slip was saved, and reports an error if it wasn't. On a disk with neither hard links nor an exclusive rename, two registers that save at the same instant could get past that refusal.
 
 ## What's only tested
 The tests read the program's words as a cashier would, with arithmetic of their own (src/cashier.tests and src/owner.tests).
@@ -94,7 +94,7 @@ The tests read the program's words as a cashier would, with arithmetic of their 
 - **No screen before the reveal gives the totals away.** Registers that differ in one entry, so that they balance, are short and are over, get the same keys. They have to show the same text and colors, apart from that entry. This tries every key on every page and dialog, and drawn runs of keys, with and without a terminal's total.
 - **Doing what a sentence says balances the drawer,** for each entry that it numbers, on drawn days with each kind of mistake. That's also done by the keys. The order of the sentences is checked too.
 - **Doing what the slip or the deposit step says** uses up the drawer and comes to the totals that it gives, on drawn drawers.
-- The slip and the result step give the right expected cash, difference, first difference and line about card sales, on drawn days. A gap in card sales leaves the other suggestions as they were.
+- The slip and the result step give the right expected cash, difference, warning about changed entries and line about card sales, on drawn days. A gap in card sales leaves the other suggestions as they were.
 - A roll is opened only when it's needed, and ties go as NOTES.md says, compared with trying everything on small drawers. That the change is a useful mix has only examples.
 - **The plan's lines get as much as they can, and the order is the one that its rules give,** compared with trying everything on small drawers. The order and what's still missing are read back from the slip. Long orders can be scrolled through at 80 by 24.
 - **Each way of leaving saves the record,** from every step and dialog, and even if another Ctrl-C or a signal comes while it's being saved. Before the reveal, none saves anything. SIGTERM and a closed terminal are tried in the built program too.

@@ -786,3 +786,42 @@ test "a line about card sales that's too long for the screen is wrapped" {
   expect plain_words(after(keys_for(day) + "\ty").screen)
     .contains("Card sales are $19,999,999,999.80, and the terminal has $20,999,999,999.79 less.")
 }
+
+// Stray keys in the middle of typing
+
+const delete = "\x1b[3~"
+
+// Cash sales of 5, 6 and 7, with the first selected.
+const on_first_sale = to_sales + "5\r6\r7\r" + up.repeat(3)
+
+test "a mistyped correction of a sale is refused, and changes no sale" {
+  var register = after(on_first_sale + each("12 50", "2x4") + "\r")
+  expect register.screen.contains("Type dollars and cents")
+  register.press(escape)
+  expect register.form.day.sales == [cash(5), cash(6), cash(7)]
+}
+
+test "Delete waits until nothing is typed, and then it, Space and x work" {
+  var register = after(on_first_sale + "12{delete}\r")
+  expect register.form.day.sales == [cash(12), cash(6), cash(7)]
+  register.press(up + " ")
+  expect register.form.day.sales == [card(12), cash(6), cash(7)]
+  register.press(each("x", delete))
+  expect register.form.day.sales == [cash(6), cash(7)]
+}
+
+test "a mistyped correction of a payout is refused, and changes no payout" {
+  var register = after(to_payouts + "5\r\r6\r\r{up}{up}2x4\r")
+  expect register.screen.contains("Type dollars and cents")
+  register.press(escape)
+  expect register.form.day.payouts.map(payout => payout.amount) == [5, 6]
+}
+
+test "a mistyped correction of the terminal's total is refused, and doesn't blank it" {
+  var register = after(to_terminal + "10{up}{down}2x4\r")
+  expect register.screen.contains("Type dollars and cents")
+  register.press(escape)
+  expect register.terminal_field() == "$10.00"
+  register.press("x")
+  expect register.terminal_field() == ""
+}

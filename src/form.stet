@@ -79,6 +79,20 @@ pub type Form {
     }
   }
 
+  // While a row holds typing, no action removes, switches or blanks an entry.
+  claim every method {
+    if not (old @typed).is_empty() { keeps_entries(old @day, @day) }
+  }
+
+// Whether every entry is still there, with its tender or its reason. Its amount may have changed.
+spec fn keeps_entries(before: Day, after: Day) -> Bool {
+  before.sales.size <= after.sales.size
+    and before.payouts.size <= after.payouts.size
+    and (every at, sale in before.sales { after.sales[at].tender == sale.tender })
+    and (every at, payout in before.payouts { after.payouts[at].reason == payout.reason })
+    and (before.terminal_total is none or after.terminal_total is not none)
+}
+
 pub fn Form.new(plan: Plan) -> Form {
   claim result.step is :start and result.first_day is none and result.plan == plan
 

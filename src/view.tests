@@ -583,17 +583,17 @@ test "any amount is entered to the cent, whether it's typed or pasted" (amount: 
   expect register.form.day.sales == [card(amount), cash(amount)]
 }
 
-// Each sort of place where a number is typed, the keys that reach it, and the characters that the
-// last line lists as keys there.
+// Each sort of place where a number is typed, the keys that reach it, and the characters that are
+// still keys there once something has been typed.
 table Field  | keys: Str            | shortcuts: Str {
   opening    | "150\r\x1b[A"        | "q"
   target     | "150\r"              | "q"
-  terminal   | to_terminal          | "qx"
+  terminal   | to_terminal          | "q"
   count      | to_count             | "q"
   new_payout | to_payouts           | "q"
-  old_payout | "150\t\t5\r\r\x1b[A" | "qx"
+  old_payout | "150\t\t5\r\r\x1b[A" | "q"
   new_sale   | to_sales             | "qc"
-  old_sale   | "150\t\t\t5\r\x1b[A" | "qx "
+  old_sale   | "150\t\t\t5\r\x1b[A" | "q"
 }
 
 // A character that's pressed between two digits is kept, so the digits are never read as 12.

@@ -122,6 +122,8 @@ pub fn Form.is_on_blank_row(self) -> Bool {
 
 pub fn Form.is_on_terminal_row(self) -> Bool { @step is :start and @row == terminal_row }
 
+pub fn Form.is_typing(self) -> Bool { not @typed.is_empty() }
+
 pub fn Form.type_char(edit self, char: Char) {
   @notice.clear()
   @typed.push_char(char)
@@ -206,15 +208,17 @@ pub fn Form.dismiss_question(edit self) { @question = none }
 
 pub fn Form.switch_tender(edit self) {
   require @step is :sales and not @is_on_blank_row()
+  proved require not @is_typing()
 
-  if @leave_row() { @day.sales[@row] = @day.sales[@row].with_other_tender() }
+  @notice.clear()
+  @day.sales[@row] = @day.sales[@row].with_other_tender()
 }
 
 // There's no undo, so the notice says enough to enter it again.
 pub fn Form.remove_entry(edit self) {
   require @step is :payouts | :sales and not @is_on_blank_row()
+  proved require not @is_typing()
 
-  @typed.clear()
   if @step is :sales {
     sale = @day.sales.remove(@row)
     @notice = "Removed a {sale.tender.name} sale of {dollars(sale.amount)}."
@@ -226,10 +230,11 @@ pub fn Form.remove_entry(edit self) {
 
 pub fn Form.blank_terminal_total(edit self) {
   require @is_on_terminal_row()
+  proved require not @is_typing()
   claim @day == Day { ..old @day, terminal_total: none } and @target() == (old self).target()
 
+  @notice.clear()
   @day.terminal_total = none
-  @discard_typed()
 }
 
 pub fn Form.next_step(edit self) {

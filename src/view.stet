@@ -114,7 +114,9 @@ fn start_page(edit form: Form) {
 
   if not form.plan.is_empty() { ui.label("Change plan: {dollars(form.plan.value())}") }
   ui.text("The expected cash stays hidden until the count, payouts and sales are in.", style: muted)
-  if form.is_on_terminal_row() and ui.is_pressed(:char('x'), help: "blank") {
+  if form.is_on_terminal_row()
+      and not form.is_typing()
+      and ui.is_pressed(:char('x'), help: "blank") {
     form.blank_terminal_total()
   }
 
@@ -184,7 +186,7 @@ fn entry_list(edit form: Form, title: Str, detail_title: Str) {
     form.enter()
   }
 
-  if not form.is_on_blank_row() {
+  if not form.is_on_blank_row() and not form.is_typing() {
     if form.step is :sales and ui.is_pressed(:char(' '), help: "cash/card") { form.switch_tender() }
     if ui.is_pressed(:char('x'), help: "remove") or ui.is_pressed(:delete) { form.remove_entry() }
   }
@@ -299,7 +301,7 @@ fn field(form: Form, row: Size, value: Str, width: Size) {
 }
 
 fn typed_over(form: Form, row: Size, value: Str) -> Text {
-  if row == form.row and not form.typed.is_empty() { "{form.typed}_" } else { value }
+  if row == form.row and form.is_typing() { "{form.typed}_" } else { value }
 }
 
 fn field_keys(edit form: Form) {
@@ -324,5 +326,5 @@ fn typing_keys(edit form: Form) {
 
   // Some terminals send Backspace as Ctrl-H.
   if ui.is_pressed(:backspace) or ui.is_pressed(:char('h'), mods: :ctrl) { form.backspace() }
-  if not form.typed.is_empty() and ui.is_pressed(:escape, help: "cancel") { form.discard_typed() }
+  if form.is_typing() and ui.is_pressed(:escape, help: "cancel") { form.discard_typed() }
 }

@@ -632,10 +632,7 @@ test "a correction that's refused leaves its entry as it was" {
   key = each("\r", "\t", up, " ", pasted("1 cash"))
   register = after(short_day + keys + typed + key)
   expect register.form.day == after(short_day).form.day
-
-  // A payout has no tender to switch, so Space is typed there.
-  expect register.form.typed
-    == if key == " " and register.form.step is :payouts { "{typed} " } else { typed }
+  expect register.form.typed == if key == " " { "{typed} " } else { typed }
 }
 
 test "a paste waits for the amount that's being typed" {
@@ -729,8 +726,9 @@ test "the terminal's total is refused like any other amount" {
   expect register.screen.contains("Type dollars and cents")
 }
 
-test "x blanks the terminal's total, along with what was typed over it" {
-  register = after(to_terminal + "10\r{back}{down}{down}" + each("", "5", "1,2\r") + "x")
+test "x blanks the terminal's total, once what was typed over it is dropped" {
+  typing = each("", "5{backspace}", "1,2\r{escape}")
+  register = after(to_terminal + "10\r{back}{down}{down}" + typing + "x")
   expect register.terminal_field() == "" and register.form == after(to_terminal).form
   expect register.screen.contains("x blank")
 }

@@ -1,7 +1,7 @@
 // These tests type into the view, which a Session runs with no terminal.
 import ./cash { Tally }
 import ./cashier {
-  Blunder, Correction, Sketch, card_sale_cents, check_card_line, check_outcome, corrected,
+  Blunder, Correction, Sketch, card_sale_cents, cells, check_card_line, check_outcome, corrected,
   excess_cents, follow_deposit, lines_like, read_advice,
 }
 import ./day { Day, Payout, Sale }
@@ -822,4 +822,29 @@ test "a mistyped correction of the terminal's total is refused, and doesn't blan
   expect register.terminal_field() == "$10.00"
   register.press("x")
   expect register.terminal_field() == ""
+}
+
+fn Register.is_asked_to_quit(self) -> Bool { @screen.contains("Quit without a slip?") }
+
+// The keys that the last line lists, by their names there.
+fn Register.listed_keys(self) -> List<Text> {
+  cells(@screen.lines()[23]).map(help => Text(help.cut(' ').0))
+}
+
+test "a payout's reason that's typed too early doesn't quit" {
+  var register = after(to_count + "\r\r7\r\r3\t12 quarterly fee")
+  expect not register.session.has_quit() and not register.is_asked_to_quit()
+  expect not register.listed_keys().has("q")
+  register.press("\r")
+  expect register.screen.contains("Type dollars and cents")
+
+  register.press(escape + "q")
+  expect register.is_asked_to_quit()
+  register.press("uarterly fee")
+  expect not register.session.has_quit() and register.form.typed == "arterly fee"
+
+  register.press(escape)
+  expect register.form.day.counted.total() == 155 and register.listed_keys().has("q")
+  register.press("qy")
+  expect register.session.has_quit()
 }

@@ -586,15 +586,17 @@ test "any amount is entered to the cent, whether it's typed or pasted" (amount: 
 // Each sort of place where a number is typed, the keys that reach it, and the characters that are
 // still keys there once something has been typed.
 table Field  | keys: Str            | shortcuts: Str {
-  opening    | "150\r\x1b[A"        | "q"
-  target     | "150\r"              | "q"
-  terminal   | to_terminal          | "q"
-  count      | to_count             | "q"
-  new_payout | to_payouts           | "q"
-  old_payout | "150\t\t5\r\r\x1b[A" | "q"
-  new_sale   | to_sales             | "qc"
-  old_sale   | "150\t\t\t5\r\x1b[A" | "q"
+  opening    | "150\r\x1b[A"        | ""
+  target     | "150\r"              | ""
+  terminal   | to_terminal          | ""
+  count      | to_count             | ""
+  new_payout | to_payouts           | ""
+  old_payout | "150\t\t5\r\r\x1b[A" | ""
+  new_sale   | to_sales             | "c"
+  old_sale   | "150\t\t\t5\r\x1b[A" | ""
 }
+
+const keyboard: List<Char> = List.filled_by(95, at => Char(u8(32 + at)))
 
 // A character that's pressed between two digits is kept, so the digits are never read as 12.
 fn check_typing(field: Field, char: Char) {
@@ -615,7 +617,7 @@ fn check_typing(field: Field, char: Char) {
 
 test "every character on the keyboard is typed into every field, and only numbers are entered" {
   field = each(Field.all)
-  for byte in 32..127 { check_typing(field, Char(u8(byte))) }
+  for char in keyboard { check_typing(field, char) }
 }
 
 test "so is any other character" (field: Field, char: Char) { check_typing(field, char) }
@@ -846,5 +848,59 @@ test "a payout's reason that's typed too early doesn't quit" {
   register.press(escape)
   expect register.form.day.counted.total() == 155 and register.listed_keys().has("q")
   register.press("qy")
+  expect register.session.has_quit()
+}
+
+test "after any keys, a stray character on a row that holds typing is only typed" (
+  field: Field,
+  keys: List<Key>,
+  stray: Char,
+) {
+  var register = after(field.keys)
+  for key in keys.first_items(20) + [Key.digit] {
+    register.press(key.sends)
+    if register.form.typed == "" or register.form.question is not none { continue }
+    listed = register.listed_keys()
+    expect not listed.has("space") and listed.all(name => name.size > 1 or name == "c")
+    for char in "qyx ".char_list() + [stray] {
+      if char.is_unsafe_to_print() or listed.has("{char}") { continue }
+      var tried = copy register, wanted = copy register.form
+      tried.press("{char}")
+      wanted.type_char(char)
+      expect tried.form == wanted and not tried.session.has_quit()
+    }
+  }
+}
+
+fn check_going_on(register: Register, char: Char) {
+  if char == 'y' or char.is_unsafe_to_print() { return }
+  var tried = copy register
+  tried.press("\x03{char}")
+  expect not tried.session.has_quit()
+  expect tried.form == register.form and tried.styled == register.styled
+}
+
+test "at the question about quitting, every character but y goes on, and does nothing else" {
+  register = after(
+    each(
+      to_count,
+      to_count + "1",
+      on_first_sale,
+      to_payouts + "5\rmi",
+      short_day + "\t",
+      to_result + "\t",
+    )
+  )
+  for char in keyboard { check_going_on(register, char) }
+}
+
+test "so does any other character" (field: Field, char: Char) {
+  check_going_on(after(field.keys), char)
+}
+
+test "Ctrl-C still asks about quitting while a row holds typing" {
+  var register = after(each(Field.all).keys + "1\x03")
+  expect register.is_asked_to_quit()
+  register.press(each("y", "\x03"))
   expect register.session.has_quit()
 }

@@ -15,7 +15,7 @@
 8. No plan changes the amount that's kept or deposited, so the starting change is still exact whenever the drawer allows it.
 9. The line about card sales is right to the cent, for the entries as they stand.
 10. The terminal's total never changes the expected cash, the difference, the deposit or the change order.
-11. While I'm typing on a row, no stray character removes, switches or blanks an entry.
+11. While I'm typing on a row, no stray character removes, switches or blanks an entry, or quits.
 
 ## Other rules
 - The form counts US notes, coins and standard rolls.

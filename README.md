@@ -19,7 +19,7 @@ It's laid out for a terminal of 80 by 24 or more, and the last line lists the ke
 
 Tab goes to the next step, Shift-Tab goes back, and `q` quits. To correct an entry, move to it with Up and Down, and type over it. In a list, `x` or Delete removes an entry, and Space switches a sale between cash and card.
 
-While a row holds typing that isn't entered, Space and `x` are typed like any stray character, so the entry is refused, and Delete does nothing. Esc drops the typing.
+While a row holds typing that isn't entered, Space, `x` and `q` are typed like any stray character, so the entry is refused, and Delete does nothing. Esc drops the typing. At the question about quitting, any character but `y` counts as `n`, and isn't typed.
 
 To try it, type `150` Tab, Enter Enter `7` Enter Enter `3` Tab, Tab, `5` Enter `10` Enter Tab `y`. The drawer is $10.00 short, and the first suggestion is that the $10.00 sale was really paid by card. Tab and `w` then write a slip that deposits $5.00.
 
@@ -83,7 +83,7 @@ These rules hold for every input, but the proofs stop short of what you type and
 - **The line about card sales.** A result has one exactly when there's a terminal's total. Its words give the current card sales, net of refunds, and exactly how much more or less the terminal has. Writing an amount as dollars and cents is only tested.
 - **The terminal's total changes no cash.** Two days that differ only in it have the same five amounts, difference, pieces kept and removed, and change order. Entering or blanking it changes no other entry, nor the target.
 - **Suggestions.** Mending any one mistake that's found balances the drawer to the cent. If the drawer doesn't balance, every such mistake of the kinds in NOTES.md is found. That each is then shown, and in what order, is only tested. Mending a gap in card sales means moving that amount between cash and card, which also brings the card sales to the terminal's total. There may be no listed sales that add up to it.
-- **Typing.** While a row holds typing, nothing removes a sale or a payout, switches a sale's tender or blanks the terminal's total.
+- **Typing.** While a row holds typing, nothing removes a sale or a payout, switches a sale's tender or blanks the terminal's total. That no stray character quits is only tested.
 - **The reveal.** The form has no result until you leave the Sales step with a `y`, and none while you're on a step that takes entries. The screen's code can't call the functions that add up the expected cash. That it doesn't add up the entries itself is only tested.
 - **A result is never stale.** Its suggestions, starting change and change order are for the current entries, target and plan. It has a warning about changed entries exactly when they differ from those that were first revealed, and it keeps the difference of those first entries.
 - **The slip** that's saved and printed is for the result that you accepted. It has the deposit table, the difference, any line about card sales and any warning about changed entries. It also has a place for the change order, but that an order always appears there is only tested.
@@ -103,6 +103,6 @@ The tests read the program's words as a cashier would, with arithmetic of their 
 - **Each way of leaving saves the record,** from every step and dialog, and even if another Ctrl-C or a signal comes while it's being saved. Before the reveal, none saves anything. SIGTERM and a closed terminal are tried in the built program too.
 - The record gives the right amounts in the slip's words, and nothing of the terminal's total, on drawn days.
 - A kill, a power loss or a failing disk leaves an earlier slip or record alone, and the new one whole or absent. Registers that close or are left at once each get their own.
-- The keys, and the reading of typed and pasted amounts. Every character is tried in every sort of field, and none may be skipped. Going on after Ctrl-C has to change nothing.
+- The keys, and the reading of typed and pasted amounts. Every character is tried in every sort of field, and none may be skipped. Going on after Ctrl-C, by any character but `y`, has to change nothing.
 
 Overflow and indexes are checked at run time, and the proofs say nothing of a call that such a check stops. The largest counts, with 100,000 sales and the largest plan, are tested in the built program.

@@ -267,7 +267,11 @@ test "the record is for the entries at the end, without what was only typed" wit
   at_closing_time(() => {
     app = revealed()
     press(app, back.repeat(3) + "\r\r\r\r5\r9", "9_")
-    check_exit(app, each(Exit.all))
+    exit = each(Exit.all)
+
+    // A q would only be typed, so that way out begins with Backspace.
+    if exit is :quit { press(app, "\x7f", "q quit") }
+    check_exit(app, exit)
     expect holds(first_record, "Counted        $165.00\n\nThe drawer is balanced.\n")
     expect holds(
       first_record,

@@ -50,7 +50,7 @@ pub fn show(edit form: Form) {
     form.previous_step()
   }
 
-  if ui.is_pressed(:char(quit_key), help: "quit") {
+  if not form.is_typing() and ui.is_pressed(:char(quit_key), help: "quit") {
     if form.is_blank() { ui.quit() } else { form.ask_to_quit() }
   }
 
@@ -234,6 +234,14 @@ fn quit_dialog(edit form: Form) {
     ui.label("")
     if ui.is_pressed(:char('y'), help: "quit") { ui.quit() }
     if is_declined("go on") { form.go_on() }
+
+    // Any other character is a no too, or a word that begins with q could go on to a y.
+    ui.on_event(event => {
+      is_character = event is :key(:char(_), :plain)
+      if is_character { form.go_on() }
+      is_character
+    })
+
     ui.key_help()
   })
 }
@@ -316,7 +324,7 @@ fn field_keys(edit form: Form) {
 fn typing_keys(edit form: Form) {
   ui.on_event(event => {
     match event {
-      :key(:char(char), :plain) if char != quit_key => form.type_char(char)
+      :key(:char(char), :plain) if char != quit_key or form.is_typing() => form.type_char(char)
       :paste(text) => form.paste(text)
       else => return false
     }

@@ -1,5 +1,6 @@
 // These tests run the real main on a simulated machine, with a terminal of its own.
 import file_details
+import sim
 import extra/tui
 import ./cashier { lines_like }
 import server/scenarios {
@@ -729,5 +730,56 @@ test "a total that's added after the reveal is a change, and the record has only
       check_exit(app, :quit)
       expect read_file(first_record) == "{short_day_record}{warning}\n"
     }
+  })
+}
+
+// What comes just after w
+
+fn at_deposit_step(fives: Int = 3) -> HostProcess {
+  app = revealed(fives)
+  press(app, "\t", "write the slip")
+  app
+}
+
+fn is_whole_slip(text: Str, deposit: Str = "$5.00") -> Bool {
+  text.contains("CASH DRAWER CLOSEOUT")
+    and text.contains("Deposit {deposit}, and keep $150.00")
+    and text.contains("Checked by ____________________")
+}
+
+fn has_slip(name: Str, deposit: Str = "$5.00") -> Bool {
+  read_file(name) is some(saved) and is_whole_slip(saved, deposit)
+}
+
+// What the terminal was sent after the form had gone.
+fn printed(app: HostProcess) -> Text { app.terminal_output().cut_text("\x1b[?1049l").1 else "" }
+
+test "SIGTERM just after w doesn't lose the slip" with scenarios {
+  at_closing_time(() => {
+    app = at_deposit_step()
+    set_disk_fault(:slow(1s))
+    app.type_text("w")
+    expect app.wait_for_exit(500ms) is none
+    app.signal(:term)
+    expect app.wait_for_exit(1m) is not none
+    expect files() == [first_slip] and has_slip(first_slip) and is_whole_slip(printed(app))
+  })
+}
+
+test "a register that's stopped while it saves holds up another for only 3 seconds" with scenarios {
+  at_closing_time(() => {
+    (first, second) = (at_deposit_step(4), at_deposit_step())
+    set_disk_fault(:slow(1m))
+    first.type_text("w")
+    expect first.wait_for_exit(1s) is none
+    set_disk_fault(:ok)
+
+    second.type_text("w")
+    expect second.wait_for_exit(2900ms) is none
+    expect second.wait_for_exit(200ms) == 1 and is_whole_slip(printed(second))
+    expect screen(second).contains("the slip wasn't saved")
+
+    expect first.wait_for_exit(5m) == 0
+    expect files() == [first_slip] and has_slip(first_slip, "$10.00")
   })
 }

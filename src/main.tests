@@ -1,6 +1,8 @@
 // These tests run the real main on a simulated machine, with a terminal of its own.
 import file_details
 import sim
+import tasks
+import unix
 import extra/tui
 import ./cashier { lines_like }
 import server/scenarios {
@@ -781,5 +783,81 @@ test "a register that's stopped while it saves holds up another for only 3 secon
 
     expect first.wait_for_exit(5m) == 0
     expect files() == [first_slip] and has_slip(first_slip, "$10.00")
+  })
+}
+
+fn write_and_wait(app: HostProcess) {
+  app.type_text("w")
+  expect app.wait_for_exit(5m) is not none
+}
+
+// Presses w, and holds the register before one of its file operations while `meanwhile` runs.
+// Every operation is tried.
+fn at_each_point_of_saving(app: HostProcess, meanwhile: concurrent fn()) {
+  most = 30
+  operation = each(1..=most)
+  (_, held) =
+    sim.pause_at_file_operation(operation, 2m, () => write_and_wait(app), _ => meanwhile())
+  if operation == 1 { expect held is not none }
+  if operation == most { expect held is none }
+}
+
+type Interruption = ctrl_c | signal(unix.SignalKind) | closed_terminal
+
+fn interrupt(app: HostProcess, interruption: Interruption) {
+  match interruption {
+    :ctrl_c => app.type_text("\x03")
+    :signal(kind) => app.signal(kind)
+    :closed_terminal => {
+      app.close_input()
+      app.signal(:hup)
+    }
+  }
+}
+
+test "once w is taken, the slip is printed, and saved or said not to be, whatever comes next"
+    with scenarios {
+  at_closing_time(() => {
+    app = at_deposit_step()
+    interruption: Interruption =
+      each(:ctrl_c, :signal(:int), :signal(:term), :signal(:quit), :closed_terminal)
+    is_full = each(false, true)
+    if is_full { set_disk_fault(:full) }
+
+    // It comes twice, and the disk then takes longer than a signal's time to stop.
+    at_each_point_of_saving(
+      app,
+      () => for _ in 0..2 {
+        interrupt(app, interruption)
+        _ = tasks.sleep(time_to_stop)
+      },
+    )
+
+    expect is_whole_slip(printed(app))
+    if is_full {
+      expect app.exit_code() == 1 and app.stderr().contains("the slip wasn't saved")
+      expect files() == []
+    } else {
+      expect app.exit_code() == 0 and printed(app).contains("Saved as ./{first_slip}")
+      expect files() == [first_slip] and has_slip(first_slip)
+    }
+  })
+}
+
+test "wherever a register stops in its save, another ends in 3 seconds, and its own is whole"
+    with scenarios {
+  at_closing_time(() => {
+    if each(false, true) { write_file(first_slip, "this morning") }
+    first = at_deposit_step(4)
+    at_each_point_of_saving(first, () => {
+      second = at_deposit_step()
+      second.type_text("w")
+      expect second.wait_for_exit(3100ms) is not none and is_whole_slip(printed(second))
+      is_saved = files().any(name => has_slip(name))
+      expect second.exit_code() == if is_saved { 0 } else { 1 }
+      expect is_saved != second.stderr().contains("the slip wasn't saved")
+    })
+
+    expect first.exit_code() == 0 and files().count(name => has_slip(name, "$10.00")) == 1
   })
 }

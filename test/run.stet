@@ -1,5 +1,6 @@
 // Closes out an ordinary day and a huge one in the built program, PROGRAM, on a terminal of its
-// own, with and without a change plan or a card total, and leaves others unfinished.
+// own, with and without a change plan or a card total. It interrupts others, or leaves them
+// unfinished.
 import exec
 import io
 import net
@@ -43,13 +44,18 @@ fn Register.after(steps: [(Text, Text)]) -> Register {
   Register { child, terminal }
 }
 
-// Returns the rest of the output.
-fn Register.finish(self, wanted: exec.StopResult) -> Text {
-  // Read to the end, since it can't end while the terminal's buffer is full.
+// Reads to the end, since the program can't end while the terminal's buffer is full.
+fn Register.rest_of_output(self) -> Text {
   var rest = List<u8>()
   while tasks.limit_waits(30s, () => @terminal.next()) is some(output) { rest.extend(output) }
-  if exec.wait_for_end(@child) != wanted { panic("it didn't end as it should") }
   rest.utf8_lossy()
+}
+
+// Returns the rest of the output.
+fn Register.finish(self, wanted: exec.StopResult) -> Text {
+  rest = @rest_of_output()
+  if exec.wait_for_end(@child) != wanted { panic("it didn't end as it should") }
+  rest
 }
 
 // The last step has to end the program.
@@ -78,14 +84,60 @@ fn check_saved(prefix: Str, text: Str, wanted: Int) {
   if found != wanted { panic("{found} files say {text}, and not {wanted}") }
 }
 
+type Interruption = ctrl_c | term | closed_terminal
+
+// Presses w on the short day, and interrupts it after `delay`. It takes away what that leaves.
+fn interrupt_after_w(steps: [(Text, Text)], interruption: Interruption, delay: Duration) {
+  register = Register.after(steps)
+  register.terminal.add("w".bytes)
+
+  // A sleep would be too coarse.
+  start = Clock.monotonic()
+  while Clock.monotonic() - start < delay {}
+
+  var output = ""
+  match interruption {
+    :ctrl_c => register.terminal.add("\x03".bytes) catch _ {}  // It may have ended already.
+    :term => _ = Exec.signal(register.child, :term, false)
+    :closed_terminal => Net.close(register.terminal)
+  }
+
+  if interruption != :closed_terminal { output = register.rest_of_output() }
+  _ = exec.wait_for_end(register.child)
+
+  what = "{interruption} {delay} after w"
+  names = io.list_names(".").filter(name => name.contains("slip-") or name.contains("unfinished-"))
+  [name] = names else panic("{what} left {names}")
+  saved = io.read_text("./{name}")
+  io.remove("./{name}")
+
+  // A signal can overtake the w, but a key can't.
+  if name.starts_with("unfinished-") and interruption != :ctrl_c { return }
+  if not name.starts_with("slip-") or not saved.contains("Checked by") {
+    panic("{what} left {name}: {saved}")
+  }
+
+  if interruption != :closed_terminal and not output.replace("\r\n", "\n").contains(saved) {
+    panic("{what} printed only {output}")
+  }
+}
+
 fn main() {
+  short_day: List<(Text, Text)> = [("150\t\r\r7\r\r3\t\t5\r10\r\ty", "$10.00 short")]
+  at_deposit = short_day + [("\t", "write the slip")]
+  for interruption in Interruption.all {
+    for step in 0..=40 {
+      // These go up to 20 ms, and are closest together at first.
+      interrupt_after_w(at_deposit, interruption, 20ms * (step * step) / 1600)
+    }
+  }
+
   close_out([
     ("150\t2\r", "Counted $200.00"),
     ("\t\t50\r\ty", "The drawer is balanced."),
     ("\tw", "Saved as ./slip-"),
   ])
 
-  short_day: List<(Text, Text)> = [("150\t\r\r7\r\r3\t\t5\r10\r\ty", "$10.00 short")]
   terminate(short_day)
   close_terminal(short_day)
   check_saved(

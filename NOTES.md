@@ -16,6 +16,7 @@
 9. The line about card sales is right to the cent, for the entries as they stand.
 10. The terminal's total never changes the expected cash, the difference, the deposit or the change order.
 11. While I'm typing on a row, no stray character removes, switches or blanks an entry, or quits.
+12. Once `w` is taken, the slip is saved or I'm told that it wasn't, short of a forced kill or a power loss.
 
 ## Other rules
 - The form counts US notes, coins and standard rolls.
@@ -41,8 +42,9 @@
 - A record is saved only by a run that ends after the reveal and without `w`. It has its heading, the date and time, the five amounts, the difference and any warning about changed entries, worded as on a slip, and nothing else.
 - A record is for the entries as they stand at the end, even if their result was never shown. What was typed but not entered is left out, such as a payout that's waiting for its reason.
 - Anyone who can open the folder can read a record. Rule 1 is about what the current run shows and writes.
-- That a record couldn't be saved is said on standard error, even if the terminal has closed. A signal or a closed terminal between `w` and the save leaves neither a slip nor a record.
+- That a slip or a record couldn't be saved is said on standard error, even if the terminal has closed.
+- The 3 seconds that a slip waits for other registers are for all the names that it tries. A record waits for as long as it takes.
 - A slip names the first record of its own date, if its folder has anything of that name. If the program can't tell, it says so, and writes the slip without the line. The form shows nothing from a record.
 - Unfinished entries aren't brought back, and a folder that can't be written to is reported when saving.
 - Quitting asks first if anything has been entered, and after the reveal it says that a record will be kept. A second Ctrl-C or a signal doesn't ask.
-- The exit code is 0 if a slip was saved, 2 for a wrong command line, 130 after a Ctrl-C that ends the program, and otherwise 1. A signal ends the program by that signal. Whether a record was saved changes neither.
+- The exit code is 0 if a slip was saved, 2 for a wrong command line, 130 after a Ctrl-C that ends the program, and otherwise 1. A signal ends the program by that signal, unless it comes while the slip is being saved or printed, when it's ignored. Whether a record was saved changes neither.

@@ -5,8 +5,10 @@
 import cli
 import io
 import screen_io { ScreenIo }
+import sockets
 import system
 import terminal
+import unix
 import zone
 import extra/term_ui as ui
 import ./balance { Balance }
@@ -28,10 +30,19 @@ Options is cli.Cli { folder as "FOLDER" }
 claim never uses files except [io.save_new, io.exists, io.stat, io.read, system.time_zone]
 
 // Nothing is saved but the slip and the record.
-claim never uses io.save_new except [deliver, run_form]
+claim never uses io.save_new except [run_form]
 
-// How long the program has to finish after a signal such as SIGTERM.
+const stop_signals: List<unix.SignalKind> = [:int, :term, :hup, :quit]
+
+// How long the program has to finish after one of those.
 const time_to_stop = 5s
+
+// How long other registers may hold up a slip's save.
+const max_slip_wait = 3s
+
+// A slip that has yet to be printed, and what came of saving it.
+type Written { text: Text, outcome: Outcome }
+type Outcome = saved(Path) | failed(io.Error)
 
 fn read_plan(path: Path) -> Plan {
   // A link that leads nowhere exists, so it isn't mistaken for having no plan.
@@ -46,24 +57,37 @@ fn read_plan(path: Path) -> Plan {
   Plan.read(io.read(path).utf8_lossy())
 }
 
-// Takes over the terminal, runs the form until it ends, and then puts the terminal back.
-fn run_on_screen(edit form: Form, folder: Path) -> ui.Ending {
-  (ending, received) = terminal.full_screen(time_to_stop, screen => with ScreenIo = screen.io() {
-    run_form(edit form, folder)
-  })
+// Takes over the terminal, runs the form to its end, puts the terminal back and prints any slip.
+fn close_out(edit form: Form, folder: Path) -> u8 {
+  claim if result == 0 { save(paper: :slip) returned _ }
+  claim before print_slip(printed) { last save_slip returned written and written == printed }
+  claim after save_slip(_, _) returned _ { print_slip called }
 
-  // If a signal stopped the program, it exits by that signal once main has returned.
-  if received is some(signal) { Signals.exit_with_signal(signal) }
-  ending
+  var written: Written? = none
+  (ending, _) = terminal.full_screen(time_to_stop, screen => with ScreenIo = screen.io() {
+    run_form(edit form, folder, edit written)
+  }) catch e {
+    if written is some(done) { return print_slip(done) }
+    return io.report(1, "closeout: can't use the terminal: {e}")
+  }
+
+  if written is some(done) { return print_slip(done) }
+  io.report(if ending is :interrupted { 130 } else { 1 }, "closeout: no slip was written")
 }
 
-// The record is saved before the terminal is put back, since after that one more Ctrl-C would kill
-// the program. What's logged here is shown once it's back.
-fn run_form(edit form: Form, folder: Path) -> ui.Ending {
+// The slip or the record is saved before the terminal is put back, since that can fail or hang.
+// What's logged here is shown once it's back.
+fn run_form(edit form: Form, folder: Path, edit written: Written?) -> ui.Ending {
+  // A slip is saved exactly if the form was ended by w, and it's for the result that was accepted.
+  claim (save_slip called) == (form.accepted() is not none)
+  claim before save_slip(closeout, _) {
+    last Form.accepted returned accepted and accepted == closeout
+  }
+
   // However the form ends, it's recorded exactly if it was left after the reveal and without a w.
   claim (keep_record called) == (form.has_revealed() and form.accepted() is none)
   claim before keep_record(balance, _) { last Form.unfinished returned left and left == balance }
-  claim never uses io.save_new except [keep_record]
+  claim never uses io.save_new except [save_slip, keep_record]
 
   // A paste has to arrive whole, since it's taken or refused whole.
   options = ui.Options { uses_mouse: false, uses_alt: false, max_paste_bytes: Size.largest() }
@@ -71,7 +95,13 @@ fn run_form(edit form: Form, folder: Path) -> ui.Ending {
     view.show(edit draft)
   })
 
-  // A signal cancels this task, which would otherwise stop the save.
+  // A signal that has come already cancels this task, which would otherwise stop the save. A later
+  // one would leave a slow disk only `time_to_stop`, so for a slip it's ignored.
+  if form.accepted() is some(closeout) {
+    written =
+      sockets.ignore_signals(stop_signals, () => as_cleanup(() => save_slip(closeout, folder)))
+  }
+
   if form.unfinished() is some(balance) { as_cleanup(() => keep_record(balance, folder)) }
   ending
 }
@@ -91,14 +121,17 @@ fn file_name(paper: Paper, date: Str, number: Int) -> Text {
   if number == 1 { "{paper.name}-{date}.txt" } else { "{paper.name}-{date}-{number}.txt" }
 }
 
-fn save(paper: Paper, folder: Path, date: Str, text: Str) -> Path {
+// `max_wait` is for other registers' saves, of all the names that this tries.
+fn save(paper: Paper, folder: Path, date: Str, text: Str, max_wait: Duration) -> Path {
   claim if succeeds { io.save_new(path: result) returned _ }
   claim before io.save_new(_, data, _) { data == text.bytes }
 
+  start = Clock.monotonic()
   var number = 1
   loop {
     path: Path = "{folder}/{file_name(paper, date, number)}"
-    io.save_new(path, text) catch io.Error { reason: :exists, .. } {
+    wait = max(max_wait - (Clock.monotonic() - start), 0s)
+    io.save_new(path, text, wait) catch io.Error { reason: :exists, .. } {
       number += 1
       continue
     }
@@ -111,12 +144,12 @@ fn keep_record(balance: Balance, folder: Path) {
   // It always tries to save this balance's record, and always says something afterward.
   claim save.calls.size == 1 and Log.line called
   claim before record.text(worded, _) { worded == balance }
-  claim before save(paper, _, _, saved) {
+  claim before save(paper, _, _, saved, _) {
     paper is :unfinished and last record.text returned text and saved == text
   }
 
   (date, left_at) = local_now()
-  path = save(:unfinished, folder, date, record.text(balance, left_at)) catch e {
+  path = save(:unfinished, folder, date, record.text(balance, left_at), forever) catch e {
     return Log.line("closeout: the record couldn't be saved: {e}")
   }
 
@@ -138,39 +171,56 @@ fn find_record(folder: Path, date: Str) -> Text? {
   if is_there { name } else { none }
 }
 
-// The slip is printed even if it can't be saved, so that the count isn't lost.
-fn deliver(closeout: Closeout, folder: Path) -> u8 {
-  claim (result == 0) == (save returned _)
-  claim if result != 0 { io.report called }
+fn save_slip(closeout: Closeout, folder: Path) -> Written {
+  claim (result.outcome is :saved(_)) == (save(paper: :slip) returned _)
 
-  // What's saved and what's printed are both this closeout's slip.
+  // What's saved and what's returned to be printed are both this closeout's slip.
   claim before slip.text(worded, _, named) {
     worded == closeout and last find_record returned found and named == found
   }
 
-  claim before save(paper, _, _, saved) {
+  claim before save(paper, _, _, saved, _) {
     paper is :slip and last slip.text returned text and saved == text
   }
 
-  claim any slip.text(_, _, _) returned text { Console.print(text) called }
+  claim last slip.text returned text and result.text == text
 
   (date, closed_at) = local_now()
   text = slip.text(closeout, closed_at, find_record(folder, date))
-  path = save(:slip, folder, date, text) catch e {
-    Console.print(text)
-    return io.report(1, "closeout: the slip wasn't saved, so copy it from above: {e}")
+  path = save(:slip, folder, date, text, max_slip_wait) catch e {
+    return Written { text, outcome: :failed(e) }
   }
 
-  Console.print(text)
-  Console.print("Saved as {path.display()}")
-  0
+  Written { text, outcome: :saved(path) }
+}
+
+// The terminal may have closed by now. Unlike Console.print, this then leaves the exit code alone.
+fn print(text: Str) {
+  claim io.write_stdout("{text}\n".bytes) called
+
+  as_cleanup(() => io.write_stdout("{text}\n")) catch _ {}
+}
+
+// The slip is printed even if it couldn't be saved, so that the count isn't lost.
+fn print_slip(written: Written) -> u8 {
+  claim print(written.text) called
+  claim (result == 0) == (written.outcome is :saved(_))
+  claim if result != 0 { io.report called }
+
+  sockets.ignore_signals(stop_signals, () => {
+    print(written.text)
+    match written.outcome {
+      :saved(path) => {
+        print("Saved as {path.display()}")
+        0
+      }
+      :failed(e) => io.report(1, "closeout: the slip wasn't saved, so copy it from above: {e}")
+    }
+  })
 }
 
 fn main() -> u8 {
   claim if result == 0 { save(paper: :slip) returned _ or cli.report called }
-  claim before deliver(closeout, _) {
-    last Form.accepted returned accepted and accepted == closeout
-  }
 
   options = cli.read<Options>("closeout") catch e { return cli.report(e) }
   folder: Path = options.folder?.path() else "."
@@ -191,10 +241,12 @@ fn main() -> u8 {
   }
 
   var form = Form.new(plan)
-  ending = run_on_screen(edit form, folder) catch e {
-    return io.report(1, "closeout: can't use the terminal: {e}")
-  }
 
-  if form.accepted() is some(closeout) { return deliver(closeout, folder) }
-  io.report(if ending is :interrupted { 130 } else { 1 }, "closeout: no slip was written")
+  // The screen catches these too, but not from when it's put back until the slip is printed.
+  (exit_code, received) =
+    sockets.until_signal(stop_signals, time_to_stop, () => close_out(edit form, folder))
+
+  // If a signal stopped the program, it exits by that signal once main has returned.
+  if received is some(signal) { Signals.exit_with_signal(signal) }
+  exit_code
 }

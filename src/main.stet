@@ -44,6 +44,16 @@ const max_slip_wait = 3s
 type Written { text: Text, outcome: Outcome }
 type Outcome = saved(Path) | failed(io.Error)
 
+// The form ends by tidying the terminal with a `write`, which no signal cancels, so a hung terminal
+// would block it ahead of the save. Leaving the full screen tidies up too, so this leaves it out.
+type ScreenWithoutTidying {}
+
+ScreenWithoutTidying is ScreenIo {
+  forward size, palette, is_full_screen, hold, release, draw, read, wait_for_resize, suspend
+
+  fn write(self, _text: Str) {}
+}
+
 fn read_plan(path: Path) -> Plan {
   // A link that leads nowhere exists, so it isn't mistaken for having no plan.
   if not io.exists(path) { return Plan {} }
@@ -65,7 +75,7 @@ fn close_out(edit form: Form, folder: Path) -> u8 {
 
   var written: Written? = none
   (ending, _) = terminal.full_screen(time_to_stop, screen => with ScreenIo = screen.io() {
-    run_form(edit form, folder, edit written)
+    with ScreenIo = ScreenWithoutTidying {} { run_form(edit form, folder, edit written) }
   }) catch e {
     if written is some(done) { return print_slip(done) }
     return io.report(1, "closeout: can't use the terminal: {e}")

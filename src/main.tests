@@ -160,6 +160,16 @@ test "the terminal is put back after SIGTERM" with scenarios {
   })
 }
 
+test "the terminal stops marking pastes, however the form ends" with scenarios {
+  with_machine(() => {
+    app = ready_to_write("", 3)
+    app.type_text(each("w", "qy", "\x03\x03"))
+    expect app.wait_for_exit(1s) is not none
+    modes = app.terminal_output().split_text("\x1b[?2004").map(rest => Text(rest.first_bytes(1)))
+    expect modes.has("h") and modes.last() == "l"
+  })
+}
+
 test "a wrong folder is reported before the count begins" with scenarios {
   with_machine(() => {
     app = start_command(each("nowhere", "slips/readme"), has_terminal: true)

@@ -18,6 +18,10 @@ def wait_for(terminal, text):
         shown += os.read(terminal, 65536)
 
 
+def saved_names(folder):
+    return [name for name in os.listdir(folder) if not name.startswith(".")]
+
+
 # Presses the keys on the short day's deposit step, once the terminal has hung.
 def check(folder, keys, wanted_name, wanted_text):
     os.mkdir(folder)
@@ -36,9 +40,15 @@ def check(folder, keys, wanted_name, wanted_text):
     # Nothing can show that the keys were read, so this gives them plenty of time.
     time.sleep(3)
     os.kill(pid, signal.SIGTERM)
+
+    # The program would go on waiting for its terminal, so it's killed once it has saved.
+    deadline = time.monotonic() + 15
+    while not saved_names(folder) and time.monotonic() < deadline:
+        time.sleep(0.05)
+    os.kill(pid, signal.SIGKILL)
     os.waitpid(pid, 0)
 
-    names = os.listdir(folder)
+    names = saved_names(folder)
     assert len(names) == 1 and names[0].startswith(wanted_name), f"{keys} left {names}"
     with open(os.path.join(folder, names[0])) as saved:
         assert wanted_text in saved.read()

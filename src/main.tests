@@ -617,7 +617,8 @@ test "an empty plan changes neither the form nor the slip" with scenarios {
   })
 }
 
-// The card terminal's total. Each day opens with $150, and counts seven $20 and three $5 notes.
+// The card terminal's total. Each day has a target of $150, and counts seven $20 and three $5
+// notes.
 
 const short_day_sales = "5\r10\r"
 
@@ -630,10 +631,10 @@ const short_day_causes: List<Text> = [
 ]
 
 // `total` and `sales` are the keys to press on the terminal's total and on the sales step.
-fn revealed_with(total: Str, sales: Str) -> HostProcess {
+fn revealed_with(total: Str, sales: Str, opening: Str = "150") -> HostProcess {
   app = start_command("", has_terminal: true)
   press(app, "", "Drawer closeout")
-  press(app, "150\r\r{total}\t\r\r7\r\r3\t\t{sales}\ty", "The drawer is")
+  press(app, "{opening}\r150\r{total}\t\r\r7\r\r3\t\t{sales}\ty", "The drawer is")
   app
 }
 
@@ -742,6 +743,49 @@ test "a total that's added after the reveal is a change, and the record has only
       check_exit(app, :quit)
       expect read_file(first_record) == "{short_day_record}{warning}\n"
     }
+  })
+}
+
+test "a gap isn't suggested if the list has too little to account for it" with scenarios {
+  at_closing_time(() => {
+    recounts = short_day_causes[1..]
+    match each(1..=3) {
+      1 => check_result(
+        revealed_with("18", "8c", opening: "165"),
+        ["Card sales are $8.00, and the terminal has $10.00 more.", "The drawer is $10.00 short."],
+        recounts,
+      )
+      2 => check_result(
+        revealed_with("-5", ""),
+        ["The drawer is $5.00 over."],
+        ["Recount the $5 notes: there may be 2, not 3."],
+      )
+      else => check_result(
+        revealed_with("5", "4.99\r-5c", opening: "160.01"),
+        ["The drawer is $10.00 short."],
+        recounts,
+      )
+    }
+  })
+}
+
+test "refunds help to account for a gap" with scenarios {
+  at_closing_time(() => {
+    (app, verdict, first) = if each(true, false) {
+      (
+        revealed_with("5", "5\r-5c", opening: "160"),
+        "$10.00 short",
+        "Card sales of $10.00 in all may have been rung up as cash.",
+      )
+    } else {
+      (
+        revealed_with("-5", "-5\r", opening: "155"),
+        "$5.00 over",
+        "Cash sales of $5.00 in all may have been rung up as card.",
+      )
+    }
+
+    expect screen(app).contains(verdict) and lines_like("- _", screen(app)).first() == first
   })
 }
 

@@ -34,6 +34,16 @@ pub fn explanations(day: Day) -> List<Mistake> {
     }
   }
 
+  // A gap is never more than the listed sales could account for. The card sales would be least if
+  // just the refunds were by card, and most if just the others were.
+  claim every mistake in result {
+    if mistake is :card_gap(gap) {
+      day.sales.sum(sale => min(sale.amount.units, 0))
+        <= card_cents(day) + gap.units
+        <= day.sales.sum(sale => max(sale.amount.units, 0))
+    }
+  }
+
   // No simple mistake that would balance the drawer is left out.
   claim every mistake: Mistake {
     if is_simple(mistake, day) and cents_over(day) != 0 and cents_over(mended(day, mistake)) == 0 {

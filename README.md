@@ -38,7 +38,9 @@ To try it, type `150` Enter Enter `26.75` Tab, Enter Enter `7` Enter Enter `3` T
 
 Go back and switch sales 2 and 3 to card. The drawer then balances, and the line says `Card sales are $26.75, and the terminal has the same.`
 
-Card sales are net of card refunds. A gap is suggested as a cause only when it matches the difference to the cent, and the form doesn't say which sales make it up. The total never changes the expected cash, the difference, the deposit or the change order, and a record doesn't have the line.
+Card sales are net of card refunds. The total never changes the expected cash, the difference, the deposit or the change order, and a record doesn't have the line.
+
+A gap is suggested as a cause only when it matches the difference to the cent, and the list has enough to account for it. When the terminal has more, the cash sales and the card refunds must together come to at least the gap. When it has less, the card sales and the cash refunds must. Each entry counts without its sign, and the form doesn't say which ones make up the gap. Cash back leaves such a gap too, and isn't suggested as a cause.
 
 ## A change plan
 To have a say in the starting change, put change-plan.txt in the slip's folder. Each line is the least that you want of a note or coin, most important first:
@@ -84,7 +86,7 @@ These rules hold for every input, but the proofs stop short of what you type and
 - **The difference** is the counted cash plus the payouts, less the opening cash and the cash sales. Of the five amounts above it, the first three add up to the expected cash, and the count is off from that by the difference.
 - **The line about card sales.** A result has one exactly when there's a terminal's total. Its words give the current card sales, net of refunds, and exactly how much more or less the terminal has. Writing an amount as dollars and cents is only tested.
 - **The terminal's total changes no cash.** Two days that differ only in it have the same five amounts, difference, pieces kept and removed, and change order. Entering or blanking it changes no other entry, nor the target.
-- **Suggestions.** Mending any one mistake that's found balances the drawer to the cent. If the drawer doesn't balance, every such mistake of the kinds in NOTES.md is found. That each is then shown, and in what order, is only tested. Mending a gap in card sales means moving that amount between cash and card, which also brings the card sales to the terminal's total. There may be no listed sales that add up to it.
+- **Suggestions.** Mending any one mistake that's found balances the drawer to the cent. If the drawer doesn't balance, every such mistake of the kinds in NOTES.md is found. That each is then shown, and in what order, is only tested. Mending a gap in card sales means moving that amount between cash and card, which also brings the card sales to the terminal's total. A gap is never more than switching listed sales could move, though there may be none that add up to it exactly.
 - **Typing.** While a row holds typing, nothing removes a sale or a payout, switches a sale's tender or blanks the terminal's total. That no stray character quits is only tested.
 - **The reveal.** The form has no result until you leave the Sales step with a `y`, and none while you're on a step that takes entries. The screen's code can't call the functions that add up the expected cash. That it doesn't add up the entries itself is only tested.
 - **A result is never stale.** Its suggestions, starting change and change order are for the current entries, target and plan. It has a warning about changed entries exactly when they differ from those that were first revealed, and it keeps the difference of those first entries.

@@ -2,7 +2,7 @@
 part proofs/mistakes
 
 import ./cash { Piece }
-import ./day { Day, Payout, Sale, card_cents, cents_over }
+import ./day { Day, Payout, Sale, Tender, card_cents, cents_over }
 import ./money { Amount, Usd, largest_amount }
 
 // Sales and payouts are named by their positions in the day's lists.
@@ -34,14 +34,9 @@ pub fn explanations(day: Day) -> List<Mistake> {
     }
   }
 
-  // A gap is never more than the listed sales could account for. The card sales would be least if
-  // just the refunds were by card, and most if just the others were.
+  // A gap is never more than the listed sales could account for.
   claim every mistake in result {
-    if mistake is :card_gap(gap) {
-      day.sales.sum(sale => min(sale.amount.units, 0))
-        <= card_cents(day) + gap.units
-        <= day.sales.sum(sale => max(sale.amount.units, 0))
-    }
+    if mistake is :card_gap(gap) { is_within_reach(card_cents(day) + gap.units, day.sales) }
   }
 
   // No simple mistake that would balance the drawer is left out.
@@ -104,8 +99,9 @@ fn moves_to_card(gap: Usd) -> List<Sale> {
 // `is_possible`, or a slip in those could narrow the promise too.
 pub spec fn is_simple(mistake: Mistake, day: Day) -> Bool {
   match mistake {
-    :card_gap(gap) =>
-      day.terminal_total is some(total) and card_cents(day) + gap.units == total.units
+    :card_gap(gap) => day.terminal_total is some(total)
+      and card_cents(day) + gap.units == total.units
+      and is_within_reach(total.units, day.sales)
     :miscount(piece, missed) => {
       count = day.counted.get(piece)
       1 <= missed.abs() <= (if count > 0 { 3 } else { 1 }) and 0 <= count + missed <= Size.largest()
@@ -121,6 +117,14 @@ pub spec fn is_simple(mistake: Mistake, day: Day) -> Bool {
     :mistyped_payout(at, really) =>
       at < day.payouts.size and is_digit_swap(really, day.payouts[at].amount)
   }
+}
+
+// Whatever their tenders, the card sales come to no less than if just the refunds were by card, and
+// to no more than if just the others were.
+pub spec fn is_within_reach(card_total: Int, sales: [Sale]) -> Bool {
+  sales.sum(sale => min(sale.amount.units, 0))
+    <= card_total
+    <= sales.sum(sale => max(sale.amount.units, 0))
 }
 
 pub spec fn is_digit_swap(really: Amount, typed: Amount) -> Bool {
@@ -143,13 +147,23 @@ spec fn is_swap_at(really: Amount, typed: Amount, place: Int) -> Bool {
 // A mistake can only be about something that was entered.
 pub fn is_possible(mistake: Mistake, day: Day) -> Bool {
   match mistake {
-    :card_gap(gap) => day.card_gap() == gap
+    :card_gap(gap) => day.card_gap() == gap and can_account_for(gap, day)
     :miscount(piece, missed) => can_change(piece, missed, day)
     :mixed_up(counted_as, really) => can_change(counted_as, -1, day) and can_change(really, 1, day)
     :wrong_tender(at) | :mistyped_sale(at, _) => at < day.sales.size
     :repeated_sale(at) => 0 < at < day.sales.size and day.sales[at] == day.sales[at - 1]
     :unpaid_payout(at) | :mistyped_payout(at, _) => at < day.payouts.size
   }
+}
+
+// Money that belongs with one tender can only be in the other's sales, or in its own refunds.
+fn can_account_for(gap: Usd, day: Day) -> Bool {
+  claim result == is_within_reach(card_cents(day) + gap.units, day.sales)
+
+  really: Tender = if gap > 0 { :card } else { :cash }
+  gap.abs() <= day.sales.sum(sale => {
+    if sale.tender == really { max(-sale.amount, 0) } else { max(sale.amount, 0) }
+  })
 }
 
 fn can_change(piece: Piece, by_count: Int, day: Day) -> Bool {

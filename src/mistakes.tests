@@ -102,8 +102,36 @@ test "a gap can be more than one entry holds, and more than was rung up with tha
   expect explanations(day) == [:card_gap(-1_999_999_999.98)]
   fixed = mended(day, explanations(day)[0])
   expect fixed.difference() == 0 and fixed.card_gap() == 0
+}
 
-  expect explanations(Day { opening: 7.77, terminal_total: 7.77 }) == [:card_gap(7.77)]
+type Cents = Int where -9 <= it <= 9
+type Entries = List<(Cents, Tender)> where it.size <= 5
+
+// What that tender's sales come to, or with a `sign` of -1 its refunds.
+fn unsigned_cents(sales: [Sale], tender: Tender, sign: Int) -> Int {
+  sales
+    .filter(sale => sale.tender == tender and sale.amount.units.sign() == sign)
+    .sum(sale => sale.amount.units.abs())
+}
+
+test "a gap that matches is a cause exactly if the list has enough to account for it" (
+  entries: Entries,
+) {
+  sales = entries.map(((cents, tender)) => Sale { amount: Usd.units(cents), tender })
+  for cents in -46..=46 {
+    if cents == 0 { continue }
+    gap = Usd.units(cents)
+    day = day_off_by(-gap, sales: sales)
+    enough = if cents > 0 {
+      unsigned_cents(sales, :cash, 1) + unsigned_cents(sales, :card, -1)
+    } else {
+      unsigned_cents(sales, :card, 1) + unsigned_cents(sales, :cash, -1)
+    }
+
+    found = explanations(Day { ..day, terminal_total: day.sales_by(:card) + gap })
+    first: List<Mistake> = if enough >= cents.abs() { [:card_gap(gap)] } else { [] }
+    expect found == first + explanations(day)
+  }
 }
 
 type Few = Int where 0 <= it <= 3

@@ -160,3 +160,34 @@ test "a plan gets the most that it can from the same amount and the same open ro
   expect served(split.kept, till.needs())
     == best_served(usual.available, cents_held(usual.kept), till.needs())
 }
+
+// Drawers with plenty of the usual pieces
+
+const with_dollar_roll = Tally {
+  counts: [0, 0, 0, 20, 40, 0, 56, 0, 0, 48, 60, 40, 200, 1, 0, 2, 2, 2, 4],
+}
+
+test "a roll of $1 coins isn't kept in place of the usual coins" {
+  split = Split.choose(with_dollar_roll, 200)
+  expect split.kept.total() == 200 and split.removed.total() == 339 and opened_coins(split) == []
+  expect split.removed.get(:dollar_roll) == 1
+}
+
+test "nor are halves" {
+  counted = Tally.of([
+    (:ten, 1),
+    (:five, 3),
+    (:one, 14),
+    (:half, 36),
+    (:quarter_roll, 1),
+    (:nickel_roll, 2),
+  ])
+  split = Split.choose(counted, 50)
+  expect split.kept.total() == 50 and split.removed.total() == 21
+  expect split.removed.get(:half) == 36
+}
+
+test "a low drawer keeps its $2 notes, though its tens and fives would make the target" {
+  split = Split.choose(Tally.of([(:ten, 15), (:five, 15), (:two, 15)]), 150)
+  expect split.kept == Tally.of([(:ten, 5), (:five, 14), (:two, 15)])
+}

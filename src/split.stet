@@ -65,6 +65,33 @@ pub spec fn is_nearest(kept: Tally, drawer: Tally, target: Usd) -> Bool {
   }
 }
 
+// Whether the drawer isn't low, in the owner's figures. These two stay apart from `usual_share`.
+pub spec fn has_plenty(drawer: Tally, target: Usd) -> Bool {
+  coin_cents = 25 * coins_in(drawer, :quarter)
+    + 10 * coins_in(drawer, :dime)
+    + 5 * coins_in(drawer, :nickel)
+    + coins_in(drawer, :penny)
+  100 * 1000 * drawer.get(:ten) >= 16 * target.units
+    and 100 * 500 * drawer.get(:five) >= 28 * target.units
+    and 100 * 100 * drawer.get(:one) >= 28 * target.units
+    and 100 * coin_cents >= 28 * target.units
+}
+
+pub spec fn is_all_usual(tally: Tally) -> Bool {
+  every piece: Piece {
+    tally.get(piece) == 0
+      or piece is :ten | :five | :one | :quarter | :dime | :nickel | :penny
+      or piece is :quarter_roll | :dime_roll | :nickel_roll | :penny_roll
+  }
+}
+
+// Whether usual pieces alone could make what's kept, with no other roll opened.
+pub spec fn has_usual_way(split: Split) -> Bool {
+  any way: Tally {
+    is_all_usual(way) and is_within(way, split.available) and cents_in(way) == cents_in(split.kept)
+  }
+}
+
 pub fn Split.choose(counted: Tally, target: Usd) -> Split {
   require target >= 0
   claim result.counted == counted and result.target == target
@@ -73,6 +100,9 @@ pub fn Split.choose(counted: Tally, target: Usd) -> Split {
   claim cents_in(result.kept) + cents_in(result.removed) == cents_in(counted)
 
   claim is_nearest(result.kept, counted, target)
+
+  // A drawer that isn't low keeps no odd piece that it could do without.
+  claim if has_plenty(counted, target) and has_usual_way(result) { is_all_usual(result.kept) }
 
   // One open roll of each coin is as good as all of them open.
   var opened = counted

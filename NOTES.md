@@ -1,7 +1,7 @@
 # Notes
 
 ## Open questions
-None.
+- **Should a drawer that isn't low avoid odd pieces with a plan too?** The rule is only for having no plan. If the mix without a plan meets the whole plan, it stays, and so has none. Otherwise what the plan doesn't need is chosen by the shares alone, and can still have a roll of $1 coins that the usual pieces could replace.
 
 ## Rules that must always hold
 1. I can't see the expected cash, or the difference, until I've entered the count, the payouts and the sales. Nothing on the screen or in a file gives it away before the reveal.
@@ -28,7 +28,8 @@ None.
 - Every other suggestion is a single mistake. In order, they are: a sale with the wrong tender, a sale that repeats the one before it, a payout that's listed twice or wasn't paid, one piece miscounted, one piece counted as another of its kind, two or three of a piece miscounted, two neighboring digits swapped in a sale or a payout (even 05.00 for 50.00), and last, for a sort that was counted as 0, one piece that was missed or was counted as another of its kind.
 - A sort that was counted as 0 gets a suggestion of one piece only. A recount just over 999,999 may be suggested, though it can't be entered.
 - Entries that are alike share one suggestion, which lists the first five by number.
-- The starting change aims for 16% in $10 notes, 28% each in $5 and $1 notes, and the rest in quarters, dimes, nickels and pennies. Other pieces may fill in when the drawer is low on those, even if the usual ones would make the target.
+- The starting change aims for 16% in $10 notes, 28% each in $5 and $1 notes, and the rest in quarters, dimes, nickels and pennies. Other pieces may fill in when the drawer is low, even if the usual ones would make the target.
+- A drawer isn't low if it holds at least 16% of the target in $10 notes, and 28% each in $5 notes, in $1 notes, and in those four coins together, loose or rolled. With no plan, it then keeps only those pieces, whenever they can make the amount without opening another roll.
 - A plan chooses only among the ways to keep the same amount with the same rolls opened. Each line, in order, gets as much of its count as it can without taking from an earlier one's. The rest of the amount aims for the usual shares, even where keeping a spare note would have paid for more of the order. If the usual mix meets the whole plan already, it stays as it is.
 - A plan's names are spelled as on the slip, in lower case, after exactly one space. A count may have leading zeros, and the file may begin with a byte-order mark. Line numbers count blank lines, and only the first wrong line is reported.
 - A plan that's a folder, or a link that leads nowhere or out of the slip's folder, is refused as one that can't be read.

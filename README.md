@@ -81,6 +81,7 @@ These rules hold for every input, but the proofs stop short of what you type and
 
 - **Kept and removed.** For every denomination, the pieces kept and the pieces removed add up to the count, and so do their values. If a roll has to be opened, this holds for that coin's rolled and loose coins together. The deposit table has a row with those numbers for each piece in the drawer, and its rows add up to its totals. That the slip names the right rolls to open is only tested.
 - **The starting change.** No other choice of notes and coins from the drawer is nearer to the target, even with rolls opened. So it's exact whenever it can be.
+- **Usual pieces.** With no plan, a drawer that isn't low keeps only $10, $5 and $1 notes, quarters, dimes, nickels and pennies, whenever those can make the amount without opening another roll. NOTES.md says when a drawer is low.
 - **A plan changes no amount.** With any plan, the amount kept, the amount deposited and the rolls to open are the same as with none. An empty plan changes no piece either. That each line of a plan gets as much as it can, in order, is only tested.
 - **A change order is an even swap.** It gets exactly the value that it gives, and gives only kept notes that the plan doesn't need. Its table has those numbers, and each column is worth the whole swap. What it buys, which spare notes it gives, and what it says is still missing are only tested.
 - **The difference** is the counted cash plus the payouts, less the opening cash and the cash sales. Of the five amounts above it, the first three add up to the expected cash, and the count is off from that by the difference.
@@ -103,7 +104,7 @@ The tests read the program's words as a cashier would, with arithmetic of their 
 - **Doing what a sentence says balances the drawer,** for each entry that it numbers, on drawn days with each kind of mistake. That's also done by the keys. The order of the sentences is checked too.
 - **Doing what the slip or the deposit step says** uses up the drawer and comes to the totals that it gives, on drawn drawers.
 - The slip and the result step give the right expected cash, difference, warning about changed entries and line about card sales, on drawn days. A gap in card sales leaves the other suggestions as they were.
-- A roll is opened only when it's needed, and ties go as NOTES.md says, compared with trying everything on small drawers. That the change is a useful mix has only examples.
+- A roll is opened only when it's needed, and ties go as NOTES.md says, compared with trying everything on small drawers. That the usual pieces are kept in useful shares has only examples.
 - **The plan's lines get as much as they can, and the order is the one that its rules give,** compared with trying everything on small drawers. The order and what's still missing are read back from the slip. Long orders can be scrolled through at 80 by 24.
 - **Each way of leaving saves the record,** from every step and dialog, and even if another Ctrl-C or a signal comes while it's being saved. Before the reveal, none saves anything. SIGTERM and a closed terminal are tried in the built program too.
 - **Nothing after `w` loses the slip.** Ctrl-C, each signal and a closed terminal are tried before each file operation of the save, and so is a second register that closes while the first is stopped there. Ctrl-C, SIGTERM and a closed terminal are also tried in the built program, up to 20 ms after `w`. So is SIGTERM on a terminal that has hung, for a slip and for a record.

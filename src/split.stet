@@ -128,8 +128,55 @@ pub fn Split.choose(counted: Tally, target: Usd) -> Split {
     if candidate.excess().abs() <= best.excess().abs() { best = candidate }
   }
 
-  proof split_keeps_value(best)
-  best
+  split = best.without_odd_pieces()
+  proof split_keeps_value(split)
+  split
+}
+
+// The usual mix goes by shares, so it can leave a remainder that only odd pieces make.
+fn Split.without_odd_pieces(self) -> Split {
+  claim result.counted == @counted and result.available == @available and result.target == @target
+  claim cents_in(result.kept) == cents_in(@kept)
+  claim if has_plenty(@counted, @target) and has_usual_way(self) { is_all_usual(result.kept) }
+  claim if not has_plenty(@counted, @target) or is_all_usual(@kept) { result == self }
+
+  if usual_part(@kept) == @kept or is_low(@counted, @target) { return self }
+  kept = usual_mix(usual_part(@available), @kept.total())
+  if kept.total() != @kept.total() { return self }
+  Split { ..self, kept, removed: @available.minus(kept) }
+}
+
+fn usual_part(tally: Tally) -> Tally {
+  claim is_all_usual(result) and is_within(result, tally)
+  claim every part: Tally {
+    if is_all_usual(part) and is_within(part, tally) { is_within(part, result) }
+  }
+
+  var usual = Tally {}
+  for at in 0..piece_count {
+    if usual_share(Piece.all[at]) > 0 { usual.counts[at] = tally.counts[at] }
+  }
+
+  usual
+}
+
+// Each of the usual notes needs its own share of the target, and the usual coins need theirs in
+// all.
+fn is_low(drawer: Tally, target: Usd) -> Bool {
+  claim result == not has_plenty(drawer, target)
+
+  lacks_share(drawer, [:ten], target)
+    or lacks_share(drawer, [:five], target)
+    or lacks_share(drawer, [:one], target)
+    or lacks_share(drawer, usual_coins, target)
+}
+
+const usual_coins: List<Piece> =
+  Piece.all.filter(piece => piece.kind != :note and usual_share(piece) > 0)
+
+fn lacks_share(drawer: Tally, pieces: [Piece], target: Usd) -> Bool {
+  pieces.sum(piece => drawer.value_of(piece)) * 100
+    < target * pieces.sum(piece => Int(usual_share(piece)))
 }
 
 fn open_one_roll(edit tally: Tally, coin: Coin) {

@@ -191,3 +191,23 @@ test "a low drawer keeps its $2 notes, though its tens and fives would make the 
   split = Split.choose(Tally.of([(:ten, 15), (:five, 15), (:two, 15)]), 150)
   expect split.kept == Tally.of([(:ten, 5), (:five, 14), (:two, 15)])
 }
+
+test "a drawer is low once it's short of any of the four shares" {
+  enough = Tally.of([(:ten, 4), (:five, 14), (:one, 70), (:quarter_roll, 7), (:half, 99)])
+  expect not is_low(enough, 250) and is_low(enough, 250.01)
+  var short = copy enough
+  piece = each(Piece.ten, Piece.five, Piece.one, Piece.quarter_roll)
+  short.set(piece, enough.get(piece) - 1)
+  expect is_low(short, 250)
+}
+
+test "a drawer that isn't low keeps an odd piece if the amount needs it, and opens no roll" {
+  counted = Tally.of([(:ten, 1), (:five, 3), (:one, 15), (:half, 1), (:quarter_roll, 2)])
+  split = Split.choose(counted, 50.50)
+  expect split.excess() == 0 and split.kept.get(:half) == 1 and opened_coins(split) == []
+}
+
+test "a plan can still ask for odd pieces" {
+  expect planned(with_dollar_roll, 200, "25 $1 coins").kept.get(:dollar_roll) == 1
+  expect planned(with_dollar_roll, 200, "20 $1 notes") == Split.choose(with_dollar_roll, 200)
+}

@@ -179,6 +179,22 @@ fn main() {
   )
   check_saved("slip-", "to the cent:\n- Card sales of $2,424.10 in all", 1)
 
+  // The largest target for which a drawer isn't low, with no more of the usual pieces than it
+  // takes.
+  close_out([
+    (
+      "3571425\t"
+        + "999999\r".repeat(3)
+        + "57143\r200000\r"
+        + "999999\r".repeat(4)
+        + "0\r".repeat(4)
+        + "999999\r".repeat(2)
+        + "100000\t\t\ty\t",
+      "and keep $3,571,425.00",
+    ),
+    ("w", "Saved as ./slip-"),
+  ])
+
   // The largest plan. With the coins first, every choice between loose and rolled ones stays open.
   coins = ["pennies", "nickels", "dimes", "quarters", "halves", "$1 coins"]
   notes = [1, 2, 5, 10, 20, 50, 100].map(value => "${value} notes")

@@ -122,7 +122,30 @@ fn interrupt_after_w(steps: [(Text, Text)], interruption: Interruption, delay: D
   }
 }
 
+// Presses Ctrl-C while the terminal is behind with a slip that has 3,000 suggestions.
+fn interrupt_printing() {
+  sales = List.filled_by(3000, at => "{at + 1}.21 cash\r").join("")
+  register = Register.after([
+    ("0\t45021" + "\r".repeat(6) + "29" + "\r".repeat(6) + "91\t\t", "Paid by"),
+    ("\x1b[200~{sales}\x1b[201~", "Added 3"),
+    ("\ty", "is $0.09 short"),
+    ("\t", "write the slip"),
+  ])
+
+  for key in ["w", "\x03"] {
+    register.terminal.add(key.bytes)
+    _ = tasks.sleep(1s)
+  }
+
+  output = register.finish(:exited(0)).replace("\r\n", "\n")
+  [name] = io.list_names(".") else panic("it should have left one file")
+  if not output.contains(io.read_text("./{name}")) { panic("a part of the slip wasn't printed") }
+  io.remove("./{name}")
+}
+
 fn main() {
+  interrupt_printing()
+
   short_day: List<(Text, Text)> = [("150\t\r\r7\r\r3\t\t5\r10\r\ty", "$10.00 short")]
   at_deposit = short_day + [("\t", "write the slip")]
   for interruption in Interruption.all {

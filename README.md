@@ -23,7 +23,7 @@ While a row holds typing that isn't entered, Space, `x` and `q` are typed like a
 
 To try it, type `150` Tab, Enter Enter `7` Enter Enter `3` Tab, Tab, `5` Enter `10` Enter Tab `y`. The drawer is $10.00 short, and the first suggestion is that the $10.00 sale was really paid by card. Tab and `w` then write a slip that deposits $5.00.
 
-Once `w` is taken, Ctrl-C, SIGTERM or a closed terminal doesn't stop the slip from being saved, or from being printed if there's still a terminal. If another register holds up the save for 3 seconds, or it fails in any other way, the program prints the slip, says that it wasn't saved, and exits with 1. Printing does need a terminal that keeps up: SIGTERM doesn't wait long for one that has hung, and Ctrl-C makes a slow one drop what it hasn't shown yet.
+Once `w` is taken, Ctrl-C, SIGTERM or a closed terminal doesn't stop the slip from being saved, or from being printed if there's still a terminal. If another register holds up the save for 3 seconds, or it fails in any other way, the program prints the slip, says that it wasn't saved, and exits with 1. A terminal that has hung can still miss the printed slip, since a SIGTERM before the printing doesn't wait long for it.
 
 ## The card terminal's total
 The Start step's third field is for the card terminal's batch total. It's optional, and `x` blanks it again. It's typed like the other amounts, and may be zero or negative. Changing it after the reveal counts as changing the entries.
@@ -107,7 +107,7 @@ The tests read the program's words as a cashier would, with arithmetic of their 
 - A roll is opened only when it's needed, and ties go as NOTES.md says, compared with trying everything on small drawers. That the usual pieces are kept in useful shares has only examples.
 - **The plan's lines get as much as they can, and the order is the one that its rules give,** compared with trying everything on small drawers. The order and what's still missing are read back from the slip. Long orders can be scrolled through at 80 by 24.
 - **Each way of leaving saves the record,** from every step and dialog, and even if another Ctrl-C or a signal comes while it's being saved. Before the reveal, none saves anything. SIGTERM and a closed terminal are tried in the built program too.
-- **Nothing after `w` loses the slip.** Ctrl-C, each signal and a closed terminal are tried before each file operation of the save, and so is a second register that closes while the first is stopped there. Ctrl-C, SIGTERM and a closed terminal are also tried in the built program, up to 20 ms after `w`. So is SIGTERM on a terminal that has hung, for a slip and for a record.
+- **Nothing after `w` loses the slip.** Ctrl-C, each signal and a closed terminal are tried before each file operation of the save, and so is a second register that closes while the first is stopped there. Ctrl-C, SIGTERM and a closed terminal are also tried in the built program, up to 20 ms after `w`. So is SIGTERM on a terminal that has hung, for a slip and for a record, and Ctrl-C while a long slip is being printed.
 - The record gives the right amounts in the slip's words, and nothing of the terminal's total, on drawn days.
 - A kill, a power loss or a failing disk leaves an earlier slip or record alone, and the new one whole or absent. Registers that close or are left at once each get their own.
 - The keys, and the reading of typed and pasted amounts. Every character is tried in every sort of field, and none may be skipped. Going on after Ctrl-C, by any character but `y`, has to change nothing.

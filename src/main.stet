@@ -7,6 +7,7 @@ import io
 import screen_io { ScreenIo }
 import sockets
 import system
+import tasks
 import terminal
 import unix
 import zone
@@ -39,6 +40,9 @@ const time_to_stop = 5s
 
 // How long other registers may hold up a slip's save.
 const max_slip_wait = 3s
+
+// How long the terminal gets to take the end of a slip, before a Ctrl-C could make it drop that.
+const time_to_show = 50ms
 
 // A slip that has yet to be printed, and what came of saving it.
 type Written { text: Text, outcome: Outcome }
@@ -211,13 +215,24 @@ fn print(text: Str) {
   as_cleanup(() => io.write_stdout("{text}\n")) catch _ {}
 }
 
+// Ignoring the signal isn't enough, since in its normal mode the terminal itself drops what it has
+// yet to show at a Ctrl-C. The mode is put back when the program ends.
+fn without_interruption(print_all: fn() -> u8) -> u8 {
+  sockets.ignore_signals(stop_signals, () => {
+    _ = unix.Terminal.set_input_mode(:no_echo)  // This fails only if the terminal has gone.
+    exit_code = print_all()
+    _ = as_cleanup(() => tasks.sleep(time_to_show))
+    exit_code
+  })
+}
+
 // The slip is printed even if it couldn't be saved, so that the count isn't lost.
 fn print_slip(written: Written) -> u8 {
   claim print(written.text) called
   claim (result == 0) == (written.outcome is :saved(_))
   claim if result != 0 { io.report called }
 
-  sockets.ignore_signals(stop_signals, () => {
+  without_interruption(() => {
     print(written.text)
     match written.outcome {
       :saved(path) => {

@@ -24,7 +24,7 @@
 - To keep totals from overflowing, a count is at most 999,999, and an amount is under a billion dollars. A payout is positive, and a sale isn't zero.
 - A character that isn't listed as a key is typed into the field, so a stray one gets the entry refused. An amount may have a dollar sign, but one with a comma, a space or more than two decimal places is refused. So is a whole paste, if any line of it is wrong.
 - The card terminal's total may be zero or negative, and zero isn't blank.
-- A gap between the card sales and the terminal's total is suggested only if the drawer is short by exactly what the terminal has more, or over by exactly what it has less. One that's only part of the difference isn't suggested, and one that matches needs no set of sales that adds up to it exactly. It comes first, and its words say "sales" even if refunds made the gap.
+- A gap between the card sales and the terminal's total is suggested only if the drawer is short by exactly what the terminal has more, or over by exactly what it has less, and the list has enough to account for it. One that's only part of the difference isn't suggested, and one that matches needs no set of sales that adds up to it exactly. It comes first, and its words say "sales" even if refunds made the gap.
 - Every other suggestion is a single mistake. In order, they are: a sale with the wrong tender, a sale that repeats the one before it, a payout that's listed twice or wasn't paid, one piece miscounted, one piece counted as another of its kind, two or three of a piece miscounted, two neighboring digits swapped in a sale or a payout (even 05.00 for 50.00), and last, for a sort that was counted as 0, one piece that was missed or was counted as another of its kind.
 - A sort that was counted as 0 gets a suggestion of one piece only. A recount just over 999,999 may be suggested, though it can't be entered.
 - Entries that are alike share one suggestion, which lists the first five by number.

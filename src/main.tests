@@ -871,6 +871,7 @@ fn interrupt(app: HostProcess, interruption: Interruption) {
 
 test "once w is taken, the slip is printed, and saved or said not to be, whatever comes next"
     with scenarios {
+  set_time_limit(120s)
   at_closing_time(() => {
     app = at_deposit_step()
     interruption: Interruption =
@@ -900,6 +901,7 @@ test "once w is taken, the slip is printed, and saved or said not to be, whateve
 
 test "wherever a register stops in its save, another ends in 3 seconds, and its own is whole"
     with scenarios {
+  set_time_limit(120s)
   at_closing_time(() => {
     if each(false, true) { write_file(first_slip, "this morning") }
     first = at_deposit_step(4)

@@ -2,7 +2,6 @@
 import file_details
 import sim
 import tasks
-import unix
 import extra/tui
 import ./cashier { lines_like }
 import server/scenarios {
@@ -10,8 +9,24 @@ import server/scenarios {
   start_command, write_file,
 }
 
-fn with_machine(scene: fn()) {
-  scenarios.run(main, autostart: false, files: [("slips/readme", "")], scene)
+const back = "\x1b[Z"
+
+const first_slip = "slip-2027-01-06.txt"
+const second_slip = "slip-2027-01-06-2.txt"
+const first_record = "unfinished-2027-01-06.txt"
+const second_record = "unfinished-2027-01-06-2.txt"
+
+// Starts in an empty folder, at 21:30 UTC on 2027-01-06.
+fn at_closing_time(scene: fn(), settings: [Str] = []) {
+  scenarios.run(main, autostart: false, settings: settings, () => {
+    move_clock(Moment.from_seconds(1_799_271_000) - Clock.now())
+    scene()
+  })
+}
+
+// A simulated machine begins with a folder named data.
+fn files(folder: Path = ".") -> List<Text> {
+  main_host().run_function(() => io.list_names(folder)).filter(name => name != "data")
 }
 
 fn screen(app: HostProcess) -> Text {
@@ -26,64 +41,119 @@ fn press(app: HostProcess, keys: Str, expected: Str) {
   expect becomes_true(1s, () => screen(app).contains(expected))
 }
 
-// Opens with $100, counts this many $100 notes, and stops at the last step.
-fn ready_to_write(arguments: Str, hundreds: Int) -> HostProcess {
-  app = start_command(arguments, has_terminal: true)
+fn holds(name: Str, text: Str) -> Bool { read_file(name) is some(saved) and saved.contains(text) }
+
+// What's typed on the Start and Sales steps, and how many $5 notes are counted beside seven $20
+// notes. The defaults are the short day, which is README.md's first example.
+data Entries { start: Text = "150", fives: Int = 3, sales: Text = "5\r10\r" }
+
+fn at_reveal_question(entries: Entries = Entries {}, folder: Str = "") -> HostProcess {
+  app = start_command(folder, has_terminal: true)
   press(app, "", "Drawer closeout")
-  press(app, "100\t{hundreds}\t\t\ty\t", "write the slip")
+  press(
+    app,
+    "{entries.start}\t\r\r7\r\r{entries.fives}\t\t{entries.sales}\t",
+    "Reveal the expected cash?",
+  )
   app
 }
 
-fn slip_name(suffix: Str = "") -> Text { "slip-{zone.format("%Y-%m-%d", Clock.now())}{suffix}.txt" }
+fn at_result(entries: Entries = Entries {}, folder: Str = "") -> HostProcess {
+  app = at_reveal_question(entries, folder)
+  press(app, "y", "The drawer is")
+  app
+}
 
-fn holds(name: Str, text: Str) -> Bool { read_file(name) is some(saved) and saved.contains(text) }
+fn at_deposit(entries: Entries = Entries {}, folder: Str = "") -> HostProcess {
+  app = at_result(entries, folder)
+  press(app, "\t", "write the slip")
+  app
+}
+
+// Each way to stop the program, and its exit code if that comes before w.
+table Exit        | code: Int {
+  quit            | 1
+  ctrl_c          | 130
+  sigint          | 130
+  sigterm         | 143
+  sigquit         | 131
+  sighup          | 129
+  closed_terminal | 129
+}
+
+// These work at any time, while a q can be typed into a field or a dialog.
+const interruptions: List<Exit> = Exit.all.filter(exit => exit != :quit)
+
+fn leave(app: HostProcess, exit: Exit) {
+  match exit {
+    :quit => app.type_text("qy")
+    :ctrl_c => app.type_text("\x03\x03")
+    :sigint => app.signal(:int)
+    :sigterm => app.signal(:term)
+    :sigquit => app.signal(:quit)
+    :sighup => app.signal(:hup)
+    :closed_terminal => {
+      app.close_input()
+      app.signal(:hup)
+    }
+  }
+}
+
+// Leaves without a slip. The program has to put the terminal back, and say so.
+fn check_exit(app: HostProcess, exit: Exit) {
+  leave(app, exit)
+  expect app.wait_for_exit(1m) == exit.code
+  expect screen(app).contains("no slip was written") and not screen(app).contains("Drawer closeout")
+}
 
 test "w saves the slip and prints it" with scenarios {
-  with_machine(() => {
-    app = ready_to_write("", 3)
-    press(app, "w", "Saved as ./{slip_name()}")
+  at_closing_time(() => {
+    app = at_result(Entries { fives: 7 })
+    expect screen(app).contains("$165.00")
+    press(app, "\tw", "Saved as ./{first_slip}")
     expect app.wait_for_exit(1s) == 0
-    expect holds(slip_name(), "Deposit $200.00, and keep $100.00")
-    expect screen(app).contains("The drawer is $200.00 over.")
+    expect holds(first_slip, "Deposit $25.00, and keep $150.00")
+    expect screen(app).contains("The drawer is $10.00 over.")
   })
 }
 
 test "the saved slip has the corrected entries, and the difference that was first shown"
     with scenarios {
-  with_machine(() => {
-    app = ready_to_write("", 3)
-    press(app, "\x1b[Z".repeat(4) + "1\t\t\t\tw", "Saved as")
+  at_closing_time(() => {
+    app = at_deposit()
+    press(app, back.repeat(4) + "\r\r\r\r5\t\t\t\tw", "Saved as")
     expect app.wait_for_exit(1s) == 0
-    expect holds(slip_name(), "Deposit $0.00, and keep $100.00")
-    expect holds(slip_name(), "The drawer is balanced.")
+    expect holds(first_slip, "Deposit $15.00, and keep $150.00")
+    expect holds(first_slip, "The drawer is balanced.")
     expect holds(
-      slip_name(),
-      "Entries changed after the expected cash was shown. At first: $200.00 over.",
+      first_slip,
+      "Entries changed after the expected cash was shown. At first: $10.00 short.",
     )
   })
 }
 
 test "registers that close at the same time each get a slip, and leave earlier ones alone"
     with scenarios {
-  with_machine(() => {
-    write_file("slips/{slip_name()}", "this morning")
-    apps = [ready_to_write("slips", 2), ready_to_write("slips", 3)]
+  at_closing_time(() => {
+    write_file("slips/{first_slip}", "this morning")
+    apps = [at_deposit(folder: "slips"), at_deposit(Entries { fives: 4 }, "slips")]
     for app in apps { app.type_text("w") }
     for app in apps { expect app.wait_for_exit(1m) == 0 }
 
-    expect read_file("slips/{slip_name()}") == "this morning"
-    for deposit in ["Deposit $100.00", "Deposit $200.00"] {
-      expect ["-2", "-3"].count(suffix => holds("slips/{slip_name(suffix)}", deposit)) == 1
+    expect read_file("slips/{first_slip}") == "this morning"
+    for deposit in ["Deposit $5.00", "Deposit $10.00"] {
+      expect [second_slip, "slip-2027-01-06-3.txt"].count(name => holds("slips/{name}", deposit))
+        == 1
     }
   })
 }
 
 test "a slip that can't be saved is still printed" with scenarios {
-  with_machine(() => {
-    app = ready_to_write("", 3)
+  at_closing_time(() => {
+    app = at_deposit()
     main_host().edit_disk(disk => disk.free_bytes = 0)
     app.type_text("w")
-    expect app.wait_for_exit(1m) == 1 and read_file(slip_name()) is none
+    expect app.wait_for_exit(1m) == 1 and read_file(first_slip) is none
     expect app.terminal_output().contains("CASH DRAWER CLOSEOUT")
     expect screen(app).contains("the slip wasn't saved")
   })
@@ -91,11 +161,10 @@ test "a slip that can't be saved is still printed" with scenarios {
 
 test "whatever fails, the earlier slip is kept, and a new one is whole or isn't there"
     with scenarios {
-  with_machine(() => {
-    (earlier, later) = (slip_name(), slip_name("-2"))
-    write_file(earlier, "this morning")
+  at_closing_time(() => {
+    write_file(first_slip, "this morning")
     power_loss()
-    app = ready_to_write("", 3)
+    app = at_deposit()
     simulate(() => {
       app.type_text("w")
       _ = app.wait_for_exit(1m)
@@ -103,8 +172,8 @@ test "whatever fails, the earlier slip is kept, and a new one is whole or isn't 
 
     exit_code = app.wait_for_exit(1m)
     if exit_code == 0 { power_loss() }
-    expect read_file(earlier) == "this morning"
-    if read_file(later) is some(saved) {
+    expect read_file(first_slip) == "this morning"
+    if read_file(second_slip) is some(saved) {
       expect saved.starts_with("CASH DRAWER CLOSEOUT") and saved.ends_with("____________________\n")
     } else {
       expect exit_code != 0 and not app.terminal_output().contains("Saved as")
@@ -112,57 +181,22 @@ test "whatever fails, the earlier slip is kept, and a new one is whole or isn't 
 
     if exit_code == 1 {
       expect screen(app).contains("the slip wasn't saved")
-      expect app.terminal_output().contains("Deposit $200.00, and keep $100.00")
+      expect app.terminal_output().contains("Deposit $5.00, and keep $150.00")
     }
   })
 }
 
-test "quitting before the reveal gives nothing away" with scenarios {
-  with_machine(() => {
-    app = start_command("", has_terminal: true)
-    press(app, "", "Drawer closeout")
-    press(app, "100\t3\t\t\tnqy", "no slip was written")
-    expect app.wait_for_exit(1s) == 1 and screen(app).trim() == "closeout: no slip was written"
-  })
-}
-
 test "keys that follow w can't change or lose the slip" with scenarios {
-  with_machine(() => {
-    app = ready_to_write("", 3)
-    press(app, "w" + "\x1b[Z".repeat(4) + "1\t", "Saved as")
-    expect app.wait_for_exit(1s) == 0 and holds(slip_name(), "Deposit $200.00, and keep $100.00")
-  })
-}
-
-test "quitting writes no slip, and isn't a success" with scenarios {
-  with_machine(() => {
-    app = ready_to_write("", 3)
-    press(app, "qy", "no slip was written")
-    expect app.wait_for_exit(1s) == 1 and read_file(slip_name()) is none
-  })
-}
-
-test "Ctrl-C isn't a success" with scenarios {
-  with_machine(() => {
-    app = ready_to_write("", 3)
-    press(app, "\x03", "Quit without a slip?")
-    press(app, "\x03", "no slip was written")
-    expect app.wait_for_exit(1s) == 130 and read_file(slip_name()) is none
-  })
-}
-
-test "the terminal is put back after SIGTERM" with scenarios {
-  with_machine(() => {
-    app = ready_to_write("", 3)
-    app.signal(:term)
-    expect app.wait_for_exit(1m) == 143 and read_file(slip_name()) is none
-    expect not screen(app).contains("Drawer closeout")
+  at_closing_time(() => {
+    app = at_deposit()
+    press(app, "w" + back.repeat(4) + "1\t", "Saved as")
+    expect app.wait_for_exit(1s) == 0 and holds(first_slip, "Deposit $5.00, and keep $150.00")
   })
 }
 
 test "the terminal stops marking pastes, however the form ends" with scenarios {
-  with_machine(() => {
-    app = ready_to_write("", 3)
+  at_closing_time(() => {
+    app = at_deposit()
     app.type_text(each("w", "qy", "\x03\x03"))
     expect app.wait_for_exit(1s) is not none
     modes = app.terminal_output().split_text("\x1b[?2004").map(rest => Text(rest.first_bytes(1)))
@@ -171,14 +205,15 @@ test "the terminal stops marking pastes, however the form ends" with scenarios {
 }
 
 test "a wrong folder is reported before the count begins" with scenarios {
-  with_machine(() => {
+  at_closing_time(() => {
+    write_file("slips/readme", "")
     app = start_command(each("nowhere", "slips/readme"), has_terminal: true)
     expect app.wait_for_exit(1s) == 1 and screen(app).contains("isn't a folder")
   })
 }
 
 test "it says so if there's no terminal" with scenarios {
-  with_machine(() => {
+  at_closing_time(() => {
     app = start_command("")
     expect app.wait_for_exit(1s) == 1 and app.stderr().contains("can't use the terminal")
   })
@@ -186,10 +221,6 @@ test "it says so if there's no terminal" with scenarios {
 
 // Closeouts that are left unfinished. What's said of a record is read from standard error, since a
 // simulated terminal doesn't hold a logged line back until the form has gone, as a real one does.
-
-const back = "\x1b[Z"
-const first_record = "unfinished-2027-01-06.txt"
-const second_record = "unfinished-2027-01-06-2.txt"
 
 const short_day_record = """
   UNFINISHED CLOSEOUT
@@ -205,59 +236,10 @@ const short_day_record = """
 
   """
 
-// Starts in an empty folder, at 21:30 UTC on 2027-01-06.
-fn at_closing_time(scene: fn(), settings: [Str] = []) {
-  scenarios.run(main, autostart: false, settings: settings, () => {
-    move_clock(Moment.from_seconds(1_799_271_000) - Clock.now())
-    scene()
-  })
-}
-
-// A simulated machine begins with a folder named data.
-fn files(folder: Path = ".") -> List<Text> {
-  main_host().run_function(() => io.list_names(folder)).filter(name => name != "data")
-}
-
-// Enters README.md's example, which three $5 notes leave short, and stops at the reveal question.
-fn entered(fives: Int = 3, arguments: Str = "") -> HostProcess {
-  app = start_command(arguments, has_terminal: true)
-  press(app, "", "Drawer closeout")
-  press(app, "150\t\r\r7\r\r{fives}\t\t5\r10\r\t", "Reveal the expected cash?")
-  app
-}
-
-fn revealed(fives: Int = 3, arguments: Str = "") -> HostProcess {
-  app = entered(fives, arguments)
-  press(app, "y", "$165.00")
-  app
-}
-
-// test/run.stet closes a real terminal.
-table Exit | code: Int {
-  quit     | 1
-  ctrl_c   | 130
-  term     | 143
-  hangup   | 129
-}
-
-fn leave(app: HostProcess, exit: Exit) {
-  match exit {
-    :quit => app.type_text("qy")
-    :ctrl_c => app.type_text("\x03\x03")
-    :term => app.signal(:term)
-    :hangup => app.signal(:hup)
-  }
-}
-
-fn check_exit(app: HostProcess, exit: Exit) {
-  leave(app, exit)
-  expect app.wait_for_exit(1m) == exit.code and screen(app).contains("no slip was written")
-}
-
 test "every way out of every step leaves a record, once the expected cash has been shown"
     with scenarios {
   at_closing_time(() => {
-    app = revealed()
+    app = at_result()
     press(app, each("", "\t", back, back.repeat(2), back.repeat(3), back.repeat(4)), "")
     check_exit(app, each(Exit.all))
     expect files() == [first_record] and read_file(first_record) == short_day_record
@@ -268,17 +250,21 @@ test "every way out of every step leaves a record, once the expected cash has be
 test "so does a way out of a dialog, and a payout that's waiting for its reason is left out"
     with scenarios {
   at_closing_time(() => {
-    app = revealed()
-    (keys, question) = each(("q", "Quit without"), (back.repeat(2) + "10\rice", "$10.00 for?"))
+    app = at_result()
+    (keys, question) = each(
+      ("q", "Quit without"),
+      ("\t\x03", "Quit without"),
+      (back.repeat(2) + "10\rice", "$10.00 for?"),
+    )
     press(app, keys, question)
-    check_exit(app, each(Exit.ctrl_c, Exit.term, Exit.hangup))
+    check_exit(app, each(interruptions))
     expect files() == [first_record] and read_file(first_record) == short_day_record
   })
 }
 
 test "the record is for the entries at the end, without what was only typed" with scenarios {
   at_closing_time(() => {
-    app = revealed()
+    app = at_result()
     press(app, back.repeat(3) + "\r\r\r\r5\r9", "9_")
     exit = each(Exit.all)
 
@@ -295,9 +281,9 @@ test "the record is for the entries at the end, without what was only typed" wit
 
 test "a second record gets the next number" with scenarios {
   at_closing_time(() => {
-    check_exit(revealed(), :term)
-    app = revealed()
-    check_exit(app, :hangup)
+    check_exit(at_result(), :sigterm)
+    app = at_result()
+    check_exit(app, :sighup)
     expect files() == [second_record, first_record] and app.stderr().contains(second_record)
     for name in files() { expect read_file(name) == short_day_record }
   })
@@ -306,7 +292,7 @@ test "a second record gets the next number" with scenarios {
 test "registers that are left at the same time each get a record" with scenarios {
   at_closing_time(() => {
     write_file("shared/{first_record}", "this morning")
-    apps = [revealed(3, "shared"), revealed(4, "shared")]
+    apps = [at_result(folder: "shared"), at_result(Entries { fives: 4 }, "shared")]
     for app in apps { leave(app, :quit) }
     for app in apps { expect app.wait_for_exit(1m) == 1 }
 
@@ -319,14 +305,14 @@ test "registers that are left at the same time each get a record" with scenarios
 
 test "a record has the local date and time" with scenarios {
   at_closing_time(settings: ["TZ=JST-9"], scene: () => {
-    check_exit(revealed(), :quit)
+    check_exit(at_result(), :quit)
     expect holds("unfinished-2027-01-07.txt", "2027-01-07 06:30 JST")
   })
 }
 
 test "a run that ends before the reveal saves nothing, and shows no totals" with scenarios {
   at_closing_time(() => {
-    app = entered()
+    app = at_reveal_question()
     exit = each(Exit.all)
     if exit is :quit or each(true, false) { press(app, "n", "Paid by") }
     check_exit(app, exit)
@@ -338,7 +324,7 @@ test "a run that ends before the reveal saves nothing, and shows no totals" with
 
 test "a run that ends with w saves no record, even if the slip can't be saved" with scenarios {
   at_closing_time(() => {
-    app = revealed()
+    app = at_result()
     is_full = each(false, true)
     if is_full { set_disk_fault(:full) }
     app.type_text("\tw")
@@ -351,7 +337,7 @@ test "a run that ends with w saves no record, even if the slip can't be saved" w
 test "it says so if the folder has gone, and the exit code is the same" with scenarios {
   at_closing_time(() => {
     main_host().run_function(() => io.make_folders("gone"))
-    app = revealed(3, "gone")
+    app = at_result(folder: "gone")
     main_host().run_function(() => io.remove("gone"))
     check_exit(app, each(Exit.all))
     expect app.stderr().contains("the record couldn't be saved") and files() == []
@@ -360,11 +346,11 @@ test "it says so if the folder has gone, and the exit code is the same" with sce
 
 test "a Ctrl-C or a signal while the record is being saved doesn't lose it" with scenarios {
   at_closing_time(() => {
-    app = revealed()
+    app = at_result()
     set_disk_fault(:slow(1s))
     leave(app, :ctrl_c)
     expect app.wait_for_exit(500ms) is none
-    exit = each(Exit.ctrl_c, Exit.term, Exit.hangup)
+    exit = each(interruptions)
     check_exit(app, exit)
     expect files() == [first_record] and read_file(first_record) == short_day_record
   })
@@ -375,7 +361,7 @@ test "whatever fails, the earlier record is kept, and a new one is whole or isn'
   at_closing_time(() => {
     write_file(first_record, "this morning")
     power_loss()
-    app = revealed()
+    app = at_result()
     simulate(() => {
       leave(app, :quit)
       _ = app.wait_for_exit(1m)
@@ -397,7 +383,6 @@ test "whatever fails, the earlier record is kept, and a new one is whole or isn'
   })
 }
 
-const first_slip = "slip-2027-01-06.txt"
 const record_line = "Another closeout was left unfinished today: see unfinished-2027-01-06.txt."
 
 fn write_slip(app: HostProcess) {
@@ -407,8 +392,8 @@ fn write_slip(app: HostProcess) {
 
 test "the next slip names the record, which the form shows nothing of" with scenarios {
   at_closing_time(() => {
-    check_exit(revealed(), :quit)
-    app = entered(5)
+    check_exit(at_result(), :quit)
+    app = at_reveal_question(Entries { fives: 5 })
     expect not ["155.00", "short", "nfinished"].any(text => app.terminal_output().contains(text))
     press(app, "y", "The drawer is balanced.")
     write_slip(app)
@@ -423,10 +408,10 @@ test "the next slip names the record, which the form shows nothing of" with scen
 test "every slip in a shared folder names the first record, and has its own number" with scenarios {
   at_closing_time(() => {
     write_file("shared/readme", "")
-    apps = [revealed(3, "shared"), revealed(5, "shared")]
-    for _ in 0..2 { check_exit(revealed(3, "shared"), :quit) }
+    apps = [at_result(folder: "shared"), at_result(Entries { fives: 5 }, "shared")]
+    for _ in 0..2 { check_exit(at_result(folder: "shared"), :quit) }
     for app in apps { write_slip(app) }
-    for name in [first_slip, "slip-2027-01-06-2.txt"] { expect holds("shared/{name}", record_line) }
+    for name in [first_slip, second_slip] { expect holds("shared/{name}", record_line) }
   })
 }
 
@@ -435,7 +420,7 @@ test "a slip is as it always was, unless its folder has the first record of its 
   at_closing_time(() => {
     other = each("unfinished-2027-01-05.txt", second_record, "elsewhere/{first_record}")
     write_file(other, short_day_record)
-    app = revealed()
+    app = at_result()
     press(app, "qn", "The drawer is $10.00 short.")
     write_slip(app)
 
@@ -472,8 +457,8 @@ test "a slip is as it always was, unless its folder has the first record of its 
 
 test "a slip that's written after midnight doesn't name the day before's record" with scenarios {
   at_closing_time(() => {
-    check_exit(revealed(), :quit)
-    app = revealed(5)
+    check_exit(at_result(), :quit)
+    app = at_result(Entries { fives: 5 })
     move_clock(3h)
     write_slip(app)
     expect read_file("slip-2027-01-07.txt") is some(saved) and not saved.contains("unfinished")
@@ -482,8 +467,8 @@ test "a slip that's written after midnight doesn't name the day before's record"
 
 test "a slip that's only printed names the record too" with scenarios {
   at_closing_time(() => {
-    check_exit(revealed(), :quit)
-    app = revealed(5)
+    check_exit(at_result(), :quit)
+    app = at_result(Entries { fives: 5 })
     set_disk_fault(:full)
     press(app, "\tw", "the slip wasn't saved")
     expect app.wait_for_exit(1s) == 1 and screen(app).lines().has(record_line)
@@ -493,7 +478,7 @@ test "a slip that's only printed names the record too" with scenarios {
 test "if the record can't be looked for, it says so, and still writes the slip" with scenarios {
   at_closing_time(() => {
     write_file(first_record, short_day_record)
-    app = revealed()
+    app = at_result()
     main_host().edit_disk(disk => disk.denied.push(first_record))
     write_slip(app)
     expect app.stderr().contains("can't tell whether a closeout was left unfinished today")
@@ -557,7 +542,7 @@ test "the plan is the one in the slip's folder" with scenarios {
     write_file("shared/{plan_file}", short_day_plan)
     app = start_command("shared", has_terminal: true)
     press(app, "", "Change plan: $30.00")
-    check_exit(app, :term)
+    check_exit(app, :sigterm)
   })
 }
 
@@ -585,7 +570,7 @@ test "the deposit step and the slip have the order, for the plan as it was at th
     with scenarios {
   at_closing_time(() => {
     write_file(plan_file, short_day_plan)
-    app = revealed()
+    app = at_result()
     write_file(plan_file, "1 $20 notes")
     press(app, "\t", "write the slip")
     expect screen(app)
@@ -601,26 +586,24 @@ test "the deposit step and the slip have the order, for the plan as it was at th
 test "a plan doesn't change the record" with scenarios {
   at_closing_time(() => {
     write_file(plan_file, short_day_plan)
-    check_exit(revealed(), each(Exit.all))
+    check_exit(at_result(), each(Exit.all))
     expect read_file(first_record) == short_day_record
   })
 }
 
 test "an empty plan changes neither the form nor the slip" with scenarios {
   at_closing_time(() => {
-    write_slip(revealed())
+    write_slip(at_result())
     write_file(plan_file, each("", " \r\n\n"))
-    app = revealed()
+    app = at_result()
     write_slip(app)
     expect not app.terminal_output().contains("plan")
-    expect read_file("slip-2027-01-06-2.txt") == read_file(first_slip)
+    expect read_file(second_slip) == read_file(first_slip)
   })
 }
 
 // The card terminal's total. Each day has a target of $150, and counts seven $20 and three $5
 // notes.
-
-const short_day_sales = "5\r10\r"
 
 const short_day_causes: List<Text> = [
   "A card sale of $10.00 may have been rung up as cash (no. 2).",
@@ -631,11 +614,8 @@ const short_day_causes: List<Text> = [
 ]
 
 // `total` and `sales` are the keys to press on the terminal's total and on the sales step.
-fn revealed_with(total: Str, sales: Str, opening: Str = "150") -> HostProcess {
-  app = start_command("", has_terminal: true)
-  press(app, "", "Drawer closeout")
-  press(app, "{opening}\r150\r{total}\t\r\r7\r\r3\t\t{sales}\ty", "The drawer is")
-  app
+fn with_total(total: Str, sales: Str = Entries {}.sales, opening: Str = "150") -> Entries {
+  Entries { start: "{opening}\r150\r{total}", sales }
 }
 
 // Writes the slip. It and the result step both have these lines, and just these causes.
@@ -653,7 +633,7 @@ fn check_result(app: HostProcess, lines: [Str], causes: [Text]) {
 test "card sales are net of card refunds" with scenarios {
   at_closing_time(() => {
     check_result(
-      revealed_with("-12", "5\r8c-20c"),
+      at_result(with_total("-12", "5\r8c-20c")),
       ["Card sales are -$12.00, and the terminal has the same.", "The drawer is balanced."],
       [],
     )
@@ -663,7 +643,7 @@ test "card sales are net of card refunds" with scenarios {
 test "a terminal's total of zero isn't blank" with scenarios {
   at_closing_time(() => {
     check_result(
-      revealed_with("0", short_day_sales),
+      at_result(with_total("0")),
       ["Card sales are $0.00, and the terminal has the same."],
       short_day_causes,
     )
@@ -672,15 +652,15 @@ test "a terminal's total of zero isn't blank" with scenarios {
 
 test "a terminal's total that's blanked again leaves the slip as it was" with scenarios {
   at_closing_time(() => {
-    write_slip(revealed())
-    write_slip(revealed_with("10\r{back}\r\rx", short_day_sales))
-    expect read_file("slip-2027-01-06-2.txt") == read_file(first_slip)
+    write_slip(at_result())
+    write_slip(at_result(with_total("10\r{back}\r\rx")))
+    expect read_file(second_slip) == read_file(first_slip)
   })
 }
 
 test "switching the sales that were rung up as cash closes the gap" with scenarios {
   at_closing_time(() => {
-    app = revealed_with("26.75", "5\r7.35\r11.40\r8c")
+    app = at_result(with_total("26.75", "5\r7.35\r11.40\r8c"))
     press(app, "{back}\x1b[A\x1b[A \x1b[A \t", "The drawer is balanced.")
     check_result(
       app,
@@ -700,13 +680,13 @@ test "two card sales that were rung up as cash are explained, but only with the 
     sales = "5\r7.35\r11.40\r8c"
     if each(true, false) {
       check_result(
-        revealed_with("26.75", sales),
+        at_result(with_total("26.75", sales)),
         ["Card sales are $8.00, and the terminal has $18.75 more.", "The drawer is $18.75 short."],
         ["Card sales of $18.75 in all may have been rung up as cash."],
       )
       expect not holds(first_slip, "No single")
     } else {
-      app = revealed_with("", sales)
+      app = at_result(with_total("", sales))
       check_result(app, ["No single simple mistake matches that amount."], [])
       expect not app.terminal_output().contains("Card sales") and not holds(first_slip, "Card")
     }
@@ -716,7 +696,7 @@ test "two card sales that were rung up as cash are explained, but only with the 
 test "so are cash sales that were rung up as card" with scenarios {
   at_closing_time(() => {
     check_result(
-      revealed_with("8", "1.85c3.15c8c"),
+      at_result(with_total("8", "1.85c3.15c8c")),
       ["Card sales are $13.00, and the terminal has $5.00 less.", "The drawer is $5.00 over."],
       [
         "Cash sales of $5.00 in all may have been rung up as card.",
@@ -729,7 +709,7 @@ test "so are cash sales that were rung up as card" with scenarios {
 test "a total that's added after the reveal is a change, and the record has only the warning"
     with scenarios {
   at_closing_time(() => {
-    app = revealed()
+    app = at_result()
     press(app, back.repeat(4) + "\r\r10\t\t\t\t", "Card sales are")
     warning = "Entries changed after the expected cash was shown. At first: $10.00 short."
     if each(true, false) {
@@ -751,17 +731,17 @@ test "a gap isn't suggested if the list has too little to account for it" with s
     recounts = short_day_causes[1..]
     match each(1..=3) {
       1 => check_result(
-        revealed_with("18", "8c", opening: "165"),
+        at_result(with_total("18", "8c", opening: "165")),
         ["Card sales are $8.00, and the terminal has $10.00 more.", "The drawer is $10.00 short."],
         recounts,
       )
       2 => check_result(
-        revealed_with("-5", ""),
+        at_result(with_total("-5", "")),
         ["The drawer is $5.00 over."],
         ["Recount the $5 notes: there may be 2, not 3."],
       )
       else => check_result(
-        revealed_with("5", "4.99\r-5c", opening: "160.01"),
+        at_result(with_total("5", "4.99\r-5c", opening: "160.01")),
         ["The drawer is $10.00 short."],
         recounts,
       )
@@ -773,13 +753,13 @@ test "refunds help to account for a gap" with scenarios {
   at_closing_time(() => {
     (app, verdict, first) = if each(true, false) {
       (
-        revealed_with("5", "5\r-5c", opening: "160"),
+        at_result(with_total("5", "5\r-5c", opening: "160")),
         "$10.00 short",
         "Card sales of $10.00 in all may have been rung up as cash.",
       )
     } else {
       (
-        revealed_with("-5", "-5\r", opening: "155"),
+        at_result(with_total("-5", "-5\r", opening: "155")),
         "$5.00 over",
         "Cash sales of $5.00 in all may have been rung up as card.",
       )
@@ -790,12 +770,6 @@ test "refunds help to account for a gap" with scenarios {
 }
 
 // What comes just after w
-
-fn at_deposit_step(fives: Int = 3) -> HostProcess {
-  app = revealed(fives)
-  press(app, "\t", "write the slip")
-  app
-}
 
 fn is_whole_slip(text: Str, deposit: Str = "$5.00") -> Bool {
   text.contains("CASH DRAWER CLOSEOUT")
@@ -812,11 +786,11 @@ fn printed(app: HostProcess) -> Text { app.terminal_output().cut_text("\x1b[?104
 
 test "SIGTERM just after w doesn't lose the slip" with scenarios {
   at_closing_time(() => {
-    app = at_deposit_step()
+    app = at_deposit()
     set_disk_fault(:slow(1s))
     app.type_text("w")
     expect app.wait_for_exit(500ms) is none
-    app.signal(:term)
+    leave(app, :sigterm)
     expect app.wait_for_exit(1m) is not none
     expect files() == [first_slip] and has_slip(first_slip) and is_whole_slip(printed(app))
   })
@@ -824,7 +798,7 @@ test "SIGTERM just after w doesn't lose the slip" with scenarios {
 
 test "a register that's stopped while it saves holds up another for only 3 seconds" with scenarios {
   at_closing_time(() => {
-    (first, second) = (at_deposit_step(4), at_deposit_step())
+    (first, second) = (at_deposit(Entries { fives: 4 }), at_deposit())
     set_disk_fault(:slow(1m))
     first.type_text("w")
     expect first.wait_for_exit(1s) is none
@@ -856,26 +830,12 @@ fn at_each_point_of_saving(app: HostProcess, meanwhile: concurrent fn()) {
   if operation == most { expect held is none }
 }
 
-type Interruption = ctrl_c | signal(unix.SignalKind) | closed_terminal
-
-fn interrupt(app: HostProcess, interruption: Interruption) {
-  match interruption {
-    :ctrl_c => app.type_text("\x03")
-    :signal(kind) => app.signal(kind)
-    :closed_terminal => {
-      app.close_input()
-      app.signal(:hup)
-    }
-  }
-}
-
 test "once w is taken, the slip is printed, and saved or said not to be, whatever comes next"
     with scenarios {
   set_time_limit(120s)
   at_closing_time(() => {
-    app = at_deposit_step()
-    interruption: Interruption =
-      each(:ctrl_c, :signal(:int), :signal(:term), :signal(:quit), :closed_terminal)
+    app = at_deposit()
+    interruption = each(interruptions)
     is_full = each(false, true)
     if is_full { set_disk_fault(:full) }
 
@@ -883,7 +843,7 @@ test "once w is taken, the slip is printed, and saved or said not to be, whateve
     at_each_point_of_saving(
       app,
       () => for _ in 0..2 {
-        interrupt(app, interruption)
+        leave(app, interruption)
         _ = tasks.sleep(time_to_stop)
       },
     )
@@ -904,9 +864,9 @@ test "wherever a register stops in its save, another ends in 3 seconds, and its 
   set_time_limit(120s)
   at_closing_time(() => {
     if each(false, true) { write_file(first_slip, "this morning") }
-    first = at_deposit_step(4)
+    first = at_deposit(Entries { fives: 4 })
     at_each_point_of_saving(first, () => {
-      second = at_deposit_step()
+      second = at_deposit()
       second.type_text("w")
       expect second.wait_for_exit(3100ms) is not none and is_whole_slip(printed(second))
       is_saved = files().any(name => has_slip(name))

@@ -36,7 +36,7 @@ claim never uses io.save_new except [run_form]
 const stop_signals: List<unix.SignalKind> = [:int, :term, :hup, :quit]
 
 // How long the program has to finish after one of those.
-const time_to_stop = 5s
+pub const time_to_stop = 5s
 
 // How long other registers may hold up a slip's save.
 const max_slip_wait = 3s
@@ -244,7 +244,7 @@ fn print_slip(written: Written) -> u8 {
   })
 }
 
-fn main() -> u8 {
+pub fn main() -> u8 {
   claim if result == 0 { save(paper: :slip) returned _ or cli.report called }
 
   options = cli.read<Options>("closeout") catch e { return cli.report(e) }

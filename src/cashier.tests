@@ -2,7 +2,7 @@
 // says. They do their own arithmetic and have their own names, so they can't share its slips.
 import ./cash { Piece, Tally }
 import ./day { Day, Payout, Sale, Tender }
-import ./money { Usd }
+import ./money { Amount, Usd }
 
 pub table worth(piece: Piece) -> (Str, Int) {
   :hundred      => ("$100 notes", 10_000)
@@ -25,6 +25,10 @@ pub table worth(piece: Piece) -> (Str, Int) {
   :nickel_roll  => ("rolls of nickels", 200)
   :penny_roll   => ("rolls of pennies", 50)
 }
+
+pub fn cash_sale(amount: Amount) -> Sale { Sale { amount, tender: :cash } }
+
+pub fn card_sale(amount: Amount) -> Sale { Sale { amount, tender: :card } }
 
 pub fn cents_of(piece: Piece) -> Int { worth(piece).1 }
 

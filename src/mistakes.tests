@@ -1,9 +1,6 @@
 import ./cash { Tally }
+import ./cashier { card_sale, cash_sale }
 import ./day { Tender }
-
-fn cash(amount: Amount) -> Sale { Sale { amount, tender: :cash } }
-
-fn card(amount: Amount) -> Sale { Sale { amount, tender: :card } }
 
 // A day whose opening cash is whatever leaves it out by `difference`.
 fn day_off_by(
@@ -22,18 +19,18 @@ fn day_off_by(
 }
 
 test "a drawer that balances needs no explanation" {
-  expect explanations(day_off_by(0, [(:one, 1), (:dollar, 1)], [card(5), card(5)])) == []
+  expect explanations(day_off_by(0, [(:one, 1), (:dollar, 1)], [card_sale(5), card_sale(5)])) == []
 }
 
 test "a shortage can be a card sale rung up as cash, and an excess the other way round" {
-  sales = [card(23.45), cash(7), cash(23.45)]
+  sales = [card_sale(23.45), cash_sale(7), cash_sale(23.45)]
   expect explanations(day_off_by(-23.45, sales: sales)) == [:wrong_tender(2)]
   expect explanations(day_off_by(23.45, sales: sales)) == [:wrong_tender(0)]
   expect explanations(day_off_by(-23.44, sales: sales)) == []
 }
 
 test "a refund that went to a card explains an excess" {
-  expect explanations(day_off_by(8.15, sales: [cash(-8.15)])) == [:wrong_tender(0)]
+  expect explanations(day_off_by(8.15, sales: [cash_sale(-8.15)])) == [:wrong_tender(0)]
 }
 
 test "a missed roll comes before pieces that the drawer has none of" {
@@ -59,8 +56,12 @@ test "the drawer's only $50 note can have been counted with the twenties" {
 }
 
 test "a sale is repeated only if it follows its twin" {
-  expect explanations(day_off_by(-4.44, sales: [cash(4.44), cash(4.44), card(1), cash(4.44)]))
-    == [:wrong_tender(0), :wrong_tender(1), :wrong_tender(3), :repeated_sale(1)]
+  expect explanations(day_off_by(-4.44, sales: [
+    cash_sale(4.44),
+    cash_sale(4.44),
+    card_sale(1),
+    cash_sale(4.44),
+  ])) == [:wrong_tender(0), :wrong_tender(1), :wrong_tender(3), :repeated_sale(1)]
 }
 
 test "a payout that never left the drawer explains only an excess" {
@@ -69,19 +70,20 @@ test "a payout that never left the drawer explains only an excess" {
 }
 
 test "two digits can be swapped in a cash sale or a payout" {
-  expect explanations(day_off_by(-0.09, sales: [cash(12.54), card(12.54)], payouts: [3.67]))
-    == [:mistyped_sale(0, 12.45), :mistyped_payout(0, 3.76)]
+  expect explanations(day_off_by(-0.09, sales: [cash_sale(12.54), card_sale(12.54)], payouts: [
+    3.67,
+  ])) == [:mistyped_sale(0, 12.45), :mistyped_payout(0, 3.76)]
   expect with_digits_swapped(-0.05) == [-0.50]
   expect with_digits_swapped(999_999_999.89) == [999_999_998.99, 999_999_999.98]
 }
 
 test "a swap is found when it put a zero first, as when 50.00 is typed as 05.00" {
-  expect explanations(day_off_by(45, sales: [cash(5)])) == [:mistyped_sale(0, 50)]
+  expect explanations(day_off_by(45, sales: [cash_sale(5)])) == [:mistyped_sale(0, 50)]
   expect explanations(day_off_by(-270, payouts: [35])) == [:mistyped_payout(0, 305)]
 }
 
 test "a gap in card sales is a cause only if closing it balances the drawer" {
-  short = day_off_by(-18.75, sales: [cash(7.35), cash(11.40), card(8)])
+  short = day_off_by(-18.75, sales: [cash_sale(7.35), cash_sale(11.40), card_sale(8)])
   expect explanations(Day { ..short, terminal_total: 26.75 }) == [:card_gap(18.75)]
 
   // These are a cent off, only a part of it, the wrong way round, and no gap at all.
@@ -98,7 +100,7 @@ test "a gap in card sales is a cause only if closing it balances the drawer" {
 
 test "a gap can be more than one entry holds, and more than was rung up with that tender" {
   most: Amount = 999_999_999.99
-  day = Day { sales: [cash(-most), cash(-most), card(most)], terminal_total: -most }
+  day = Day { sales: [cash_sale(-most), cash_sale(-most), card_sale(most)], terminal_total: -most }
   expect explanations(day) == [:card_gap(-1_999_999_999.98)]
   fixed = mended(day, explanations(day)[0])
   expect fixed.difference() == 0 and fixed.card_gap() == 0

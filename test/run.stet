@@ -1,6 +1,5 @@
-// Closes out an ordinary day and a huge one in the built program, PROGRAM, on a terminal of its
-// own, with and without a change plan or a card total. It interrupts others, or leaves them
-// unfinished.
+// Runs the built program, PROGRAM, on a terminal of its own, for what a simulation can't show.
+// `main` lists the scenarios.
 import exec
 import io
 import net
@@ -18,15 +17,19 @@ fn wait_for(terminal: net.Conn, edit screen: tui.Pane, text: Str) {
   }
 }
 
+// Keys to type, and the text that the screen then has to show.
+type Step = (Text, Text)
+
 type Register { child: exec.Child, terminal: net.ConnId }
 
-// Starts the program, and then types each step's keys and waits for its text.
-fn Register.after(steps: [(Text, Text)]) -> Register {
+// Starts the program in the folder, and takes the steps.
+fn Register.after(folder: Path, steps: [Step]) -> Register {
   program = settings.program("PROGRAM") else panic("PROGRAM isn't set")
   options = exec.Start {
     input: :terminal,
     output: :terminal,
     error: :terminal,
+    folder,
     rows: 24,
     columns: 80,
     input_permit: exec.any_input(),
@@ -59,11 +62,11 @@ fn Register.finish(self, wanted: exec.StopResult) -> Text {
 }
 
 // The last step has to end the program.
-fn close_out(steps: [(Text, Text)]) { _ = Register.after(steps).finish(:exited(0)) }
+fn close_out(folder: Path, steps: [Step]) { _ = Register.after(folder, steps).finish(:exited(0)) }
 
 // This reads the output and not the screen, which a development build's warnings can scroll.
-fn terminate(steps: [(Text, Text)]) {
-  register = Register.after(steps)
+fn terminate(folder: Path, steps: [Step]) {
+  register = Register.after(folder, steps)
   _ = Exec.signal(register.child, :term, false)
   output = register.finish(:killed(15))
   (_, some(shown)) = output.cut_text(leave_full_screen) else panic("the form stayed: {output}")
@@ -72,23 +75,23 @@ fn terminate(steps: [(Text, Text)]) {
   }
 }
 
-fn close_terminal(steps: [(Text, Text)]) {
-  register = Register.after(steps)
+fn close_terminal(folder: Path, steps: [Step]) {
+  register = Register.after(folder, steps)
   Net.close(register.terminal)
   if exec.wait_for_end(register.child) != :killed(1) { panic("it didn't end by the hangup") }
 }
 
-fn check_saved(prefix: Str, text: Str, wanted: Int) {
-  names = io.list_names(".").filter(name => name.starts_with(prefix))
-  found = names.count(name => io.read_text("./{name}").contains(text))
+fn check_saved(folder: Path, prefix: Str, text: Str, wanted: Int) {
+  names = io.list_names(folder).filter(name => name.starts_with(prefix))
+  found = names.count(name => io.read_text("{folder}/{name}").contains(text))
   if found != wanted { panic("{found} files say {text}, and not {wanted}") }
 }
 
 type Interruption = ctrl_c | term | closed_terminal
 
 // Presses w on the short day, and interrupts it after `delay`. It takes away what that leaves.
-fn interrupt_after_w(steps: [(Text, Text)], interruption: Interruption, delay: Duration) {
-  register = Register.after(steps)
+fn interrupt_after_w(folder: Path, interruption: Interruption, delay: Duration) {
+  register = Register.after(folder, short_day + [("\t", "write the slip")])
   register.terminal.add("w".bytes)
 
   // A sleep would be too coarse.
@@ -106,10 +109,11 @@ fn interrupt_after_w(steps: [(Text, Text)], interruption: Interruption, delay: D
   _ = exec.wait_for_end(register.child)
 
   what = "{interruption} {delay} after w"
-  names = io.list_names(".").filter(name => name.contains("slip-") or name.contains("unfinished-"))
+  names =
+    io.list_names(folder).filter(name => name.contains("slip-") or name.contains("unfinished-"))
   [name] = names else panic("{what} left {names}")
-  saved = io.read_text("./{name}")
-  io.remove("./{name}")
+  saved = io.read_text("{folder}/{name}")
+  io.remove("{folder}/{name}")
 
   // A signal can overtake the w, but a key can't.
   if name.starts_with("unfinished-") and interruption != :ctrl_c { return }
@@ -122,12 +126,71 @@ fn interrupt_after_w(steps: [(Text, Text)], interruption: Interruption, delay: D
   }
 }
 
-// Presses Ctrl-C while the terminal is behind with a slip that has 3,000 suggestions.
-fn interrupt_printing() {
+fn pasted(text: Str) -> Text { "\x1b[200~{text}\x1b[201~" }
+
+// Days to enter
+
+// README.md's first example, as far as its result.
+const short_day: List<Step> = [("150\t\r\r7\r\r3\t\t5\r10\r\ty", "$10.00 short")]
+
+const largest_counts = "999999\r".repeat(19)
+
+// This has the largest count of every piece, a target that takes most of them, and 100,000 sales
+// that each explain the difference.
+fn huge_day() -> List<Step> {
+  [
+    ("2181.69\r242000000.01\t" + largest_counts + "\t", "Paid by"),
+    (pasted("2424.10 cash\r".repeat(100_000)), "Added 100"),
+    ("\ty", "A card sale of $2,424.10 may have been rung up as cash"),
+  ]
+}
+
+const huge_deposit = "Deposit $409,757.58, and keep $242,000,000.01"
+
+// With the coins first, every choice between loose and rolled ones stays open.
+fn save_largest_plan(folder: Path) {
+  coins = ["pennies", "nickels", "dimes", "quarters", "halves", "$1 coins"]
+  notes = [1, 2, 5, 10, 20, 50, 100].map(value => "${value} notes")
+  names = coins.map(name => Text(name)) + notes
+  io.save("{folder}/change-plan.txt", names.map(name => "9999 {name}\n").join(""))
+}
+
+// Scenarios
+
+fn ordinary_day(folder: Path) {
+  close_out(folder, [
+    ("150\t2\r", "Counted $200.00"),
+    ("\t\t50\r\ty", "The drawer is balanced."),
+    ("\tw", "Saved as ./slip-"),
+  ])
+}
+
+fn unfinished_closeouts(folder: Path) {
+  terminate(folder, short_day)
+  close_terminal(folder, short_day)
+  check_saved(
+    folder,
+    "unfinished-",
+    "Expected cash  $165.00\nCounted        $155.00\n\nThe drawer is $10.00 short.",
+    2,
+  )
+}
+
+fn interruptions_after_w(folder: Path) {
+  for interruption in Interruption.all {
+    for step in 0..=40 {
+      // These go up to 20 ms, and are closest together at first.
+      interrupt_after_w(folder, interruption, 20ms * (step * step) / 1600)
+    }
+  }
+}
+
+// The slip has 3,000 suggestions, so the terminal is behind with it when the Ctrl-C comes.
+fn ctrl_c_while_printing(folder: Path) {
   sales = List.filled_by(3000, at => "{at + 1}.21 cash\r").join("")
-  register = Register.after([
+  register = Register.after(folder, [
     ("0\t45021" + "\r".repeat(6) + "29" + "\r".repeat(6) + "91\t\t", "Paid by"),
-    ("\x1b[200~{sales}\x1b[201~", "Added 3"),
+    (pasted(sales), "Added 3"),
     ("\ty", "is $0.09 short"),
     ("\t", "write the slip"),
   ])
@@ -138,103 +201,93 @@ fn interrupt_printing() {
   }
 
   output = register.finish(:exited(0)).replace("\r\n", "\n")
-  [name] = io.list_names(".") else panic("it should have left one file")
-  if not output.contains(io.read_text("./{name}")) { panic("a part of the slip wasn't printed") }
-  io.remove("./{name}")
+  [name] = io.list_names(folder) else panic("it should have left one file")
+  if not output.contains(io.read_text("{folder}/{name}")) {
+    panic("a part of the slip wasn't printed")
+  }
 }
 
-fn main() {
-  interrupt_printing()
+fn slip_of_huge_day(folder: Path) {
+  close_out(folder, huge_day() + [("\t", huge_deposit), ("w", "Saved as ./slip-")])
+}
 
-  short_day: List<(Text, Text)> = [("150\t\r\r7\r\r3\t\t5\r10\r\ty", "$10.00 short")]
-  at_deposit = short_day + [("\t", "write the slip")]
-  for interruption in Interruption.all {
-    for step in 0..=40 {
-      // These go up to 20 ms, and are closest together at first.
-      interrupt_after_w(at_deposit, interruption, 20ms * (step * step) / 1600)
-    }
-  }
+fn record_of_huge_day(folder: Path) {
+  terminate(folder, huge_day())
+  check_saved(folder, "unfinished-", "The drawer is $2,424.10 short.", 1)
+}
 
-  close_out([
-    ("150\t2\r", "Counted $200.00"),
-    ("\t\t50\r\ty", "The drawer is balanced."),
-    ("\tw", "Saved as ./slip-"),
-  ])
-
-  terminate(short_day)
-  close_terminal(short_day)
-  check_saved(
-    "unfinished-",
-    "Expected cash  $165.00\nCounted        $155.00\n\nThe drawer is $10.00 short.",
-    2,
-  )
-
-  // This has the largest count of every piece, a target that takes most of them, and 100,000 sales
-  // that each explain the difference.
-  sales = "2424.10 cash\r".repeat(100_000)
-  huge_day: List<(Text, Text)> = [
-    ("2181.69\r242000000.01\t" + "999999\r".repeat(19) + "\t", "Paid by"),
-    ("\x1b[200~{sales}\x1b[201~", "Added 100"),
-    ("\ty", "A card sale of $2,424.10 may have been rung up as cash"),
-  ]
+// A gap that matches comes ahead of all the sales that do.
+fn gap_on_huge_day(folder: Path) {
   close_out(
-    huge_day + [("\t", "Deposit $409,757.58, and keep $242,000,000.01"), ("w", "Saved as ./slip-")]
+    folder,
+    huge_day() + [
+      ("\x1b[Z".repeat(4) + "\r\r2424.10\t\t\t\t", "Card sales of $2,424.10 in all"),
+      ("\tw", "Saved as ./slip-"),
+    ],
   )
-  terminate(huge_day)
-  check_saved("unfinished-", "The drawer is $2,424.10 short.", 1)
+  check_saved(folder, "slip-", "to the cent:\n- Card sales of $2,424.10 in all", 1)
+}
 
-  // The terminal has the least that can be typed, and 100,000 card sales are far above it.
-  card_sales = "999999999.99 card\r".repeat(100_000)
-  close_out([
-    ("0\r\r-999999999.99\r" + "999999\r".repeat(19) + "\t", "Paid by"),
-    ("\x1b[200~{card_sales}\x1b[201~", "Added 100"),
+// The terminal has the least that can be typed, and 100,000 card sales are far above it.
+fn largest_gap(folder: Path) {
+  close_out(folder, [
+    ("0\r\r-999999999.99\r" + largest_counts + "\t", "Paid by"),
+    (pasted("999999999.99 card\r".repeat(100_000)), "Added 100"),
     ("\ty", "Card sales are $99,999,999,999,000.00, and the terminal has"),
     ("\tw", "Saved as ./slip-"),
   ])
-  check_saved("slip-", "and the terminal has $100,000,999,998,999.99 less.", 1)
+  check_saved(folder, "slip-", "and the terminal has $100,000,999,998,999.99 less.", 1)
+}
 
-  // On the huge day, a gap that matches comes ahead of all those sales.
-  close_out(
-    huge_day + [
-      ("\x1b[Z".repeat(4) + "\r\r2424.10\t\t\t\t", "Card sales of $2,424.10 in all"),
-      ("\tw", "Saved as ./slip-"),
-    ]
-  )
-  check_saved("slip-", "to the cent:\n- Card sales of $2,424.10 in all", 1)
-
-  // The largest target for which a drawer isn't low, with no more of the usual pieces than it
-  // takes.
-  close_out([
-    (
-      "3571425\t"
-        + "999999\r".repeat(3)
-        + "57143\r200000\r"
-        + "999999\r".repeat(4)
-        + "0\r".repeat(4)
-        + "999999\r".repeat(2)
-        + "100000\t\t\ty\t",
-      "and keep $3,571,425.00",
-    ),
+// The drawer has no more of the usual pieces than that takes.
+fn largest_target_that_is_not_low(folder: Path) {
+  notes = "999999\r".repeat(3) + "57143\r200000\r" + "999999\r".repeat(2)
+  coins = "999999\r".repeat(2) + "0\r".repeat(4)
+  rolls = "999999\r".repeat(2) + "100000"
+  close_out(folder, [
+    ("3571425\t{notes}{coins}{rolls}\t\t\ty\t", "and keep $3,571,425.00"),
     ("w", "Saved as ./slip-"),
   ])
+}
 
-  // The largest plan. With the coins first, every choice between loose and rolled ones stays open.
-  coins = ["pennies", "nickels", "dimes", "quarters", "halves", "$1 coins"]
-  notes = [1, 2, 5, 10, 20, 50, 100].map(value => "${value} notes")
-  names = coins.map(name => Text(name)) + notes
-  io.save("change-plan.txt", names.map(name => "9999 {name}\n").join(""))
+fn largest_plan_that_is_met(folder: Path) {
+  save_largest_plan(folder)
   close_out(
-    huge_day + [
-      ("\t", "Deposit $409,757.58, and keep $242,000,000.01"),
+    folder,
+    huge_day() + [
+      ("\t", huge_deposit),
       ("\x1b[F", "The starting change meets the plan."),
       ("w", "Saved as ./slip-"),
-    ]
+    ],
   )
+}
 
-  // A target that's too small for it makes the search try all of those choices, many times over.
-  close_out([
-    ("1000000.01\t" + "999999\r".repeat(19) + "\t\ty\t", "and keep $1,000,000.01"),
+// A target that's too small for the plan makes the search try every choice, many times over.
+fn largest_plan_that_is_not_met(folder: Path) {
+  save_largest_plan(folder)
+  close_out(folder, [
+    ("1000000.01\t" + largest_counts + "\t\ty\t", "and keep $1,000,000.01"),
     ("\x1b[F", "Still missing 8,990 of the plan's 9,999 $100 notes."),
     ("w", "Saved as ./slip-"),
   ])
+}
+
+// Each scenario gets an empty folder, so any can run alone. A failure follows its name in the log.
+fn run<E>(name: Str, scenario: fn(Path) fails E | io.Error) {
+  Log.line("scenario: {name}")
+  io.with_temp_folder(scenario)
+}
+
+fn main() {
+  run("an ordinary day", ordinary_day)
+  run("unfinished closeouts", unfinished_closeouts)
+  run("interruptions after w", interruptions_after_w)
+  run("Ctrl-C while printing", ctrl_c_while_printing)
+  run("the slip of the huge day", slip_of_huge_day)
+  run("the record of the huge day", record_of_huge_day)
+  run("a gap on the huge day", gap_on_huge_day)
+  run("the largest gap", largest_gap)
+  run("the largest target for which a drawer isn't low", largest_target_that_is_not_low)
+  run("the largest plan, when it's met", largest_plan_that_is_met)
+  run("the largest plan, when it isn't met", largest_plan_that_is_not_met)
 }

@@ -1,9 +1,10 @@
 // Runs the built program, PROGRAM, on a terminal of its own, for what a simulation can't show.
 // `main` lists the scenarios.
 import exec
+import file_details
 import io
 import net
-import settings
+import system
 import tasks
 import extra/tui
 
@@ -22,9 +23,16 @@ type Step = (Text, Text)
 
 type Register { child: exec.Child, terminal: net.ConnId }
 
-// Starts the program in the folder, and takes the steps.
-fn Register.after(folder: Path, steps: [Step]) -> Register {
-  program = settings.program("PROGRAM") else panic("PROGRAM isn't set")
+fn program() -> system.Setting { Env.get("PROGRAM") else panic("PROGRAM isn't set") }
+
+// These aren't quite the usual ones, so that resetting the terminal can't pass for putting it back.
+fn starting_modes() -> exec.TerminalModes {
+  var modes = exec.TerminalModes {}
+  modes.set([:ixon], false)
+  modes
+}
+
+fn Register.start(folder: Path, command: exec.Command) -> Register {
   options = exec.Start {
     input: :terminal,
     output: :terminal,
@@ -32,19 +40,30 @@ fn Register.after(folder: Path, steps: [Step]) -> Register {
     folder,
     rows: 24,
     columns: 80,
+    terminal_modes: starting_modes(),
     input_permit: exec.any_input(),
   }
 
-  :started(child) = exec.start(program, options) else panic("it didn't start")
-  terminal = Exec.stream(child, :input) else panic("it has no terminal")
+  :started(child) = exec.start(command, options) else panic("it didn't start")
+  Register { child, terminal: Exec.stream(child, :input) else panic("it has no terminal") }
+}
+
+// Starts the program in the folder, waits for the form, and takes the steps.
+fn Register.after(folder: Path, steps: [Step], command: exec.Command? = none) -> Register {
+  register = Register.start(folder, command else "{program()}")
   var screen = tui.Pane.new(80, 24, 0)
-  wait_for(terminal, edit screen, "Drawer closeout")
+  wait_for(register.terminal, edit screen, "Drawer closeout")
   for (keys, text) in steps {
-    terminal.add(keys.bytes)
-    wait_for(terminal, edit screen, text)
+    register.terminal.add(keys.bytes)
+    wait_for(register.terminal, edit screen, text)
   }
 
-  Register { child, terminal }
+  register
+}
+
+fn Register.modes(self) -> exec.TerminalModes {
+  :ok(modes) = Exec.modes(@terminal) else panic("the terminal's modes can't be read")
+  modes
 }
 
 // Reads to the end, since the program can't end while the terminal's buffer is full.
@@ -81,6 +100,14 @@ fn close_terminal(folder: Path, steps: [Step]) {
   if exec.wait_for_end(register.child) != :killed(1) { panic("it didn't end by the hangup") }
 }
 
+// The program has to end by itself and say `text`, without opening the form or saving a file.
+fn check_no_form(folder: Path, command: exec.Command, exit_code: u8, text: Str) {
+  names = io.list_names(folder)
+  output = Register.start(folder, command).finish(:exited(exit_code))
+  if not output.contains(text) or output.contains("Drawer closeout") { panic("it showed {output}") }
+  if io.list_names(folder) != names { panic("it saved a file") }
+}
+
 fn check_saved(folder: Path, prefix: Str, text: Str, wanted: Int) {
   names = io.list_names(folder).filter(name => name.starts_with(prefix))
   found = names.count(name => io.read_text("{folder}/{name}").contains(text))
@@ -91,7 +118,7 @@ type Interruption = ctrl_c | term | closed_terminal
 
 // Presses w on the short day, and interrupts it after `delay`. It takes away what that leaves.
 fn interrupt_after_w(folder: Path, interruption: Interruption, delay: Duration) {
-  register = Register.after(folder, short_day + [("\t", "write the slip")])
+  register = Register.after(folder, short_day_deposit)
   register.terminal.add("w".bytes)
 
   // A sleep would be too coarse.
@@ -133,6 +160,8 @@ fn pasted(text: Str) -> Text { "\x1b[200~{text}\x1b[201~" }
 // README.md's first example, as far as its result.
 const short_day: List<Step> = [("150\t\r\r7\r\r3\t\t5\r10\r\ty", "$10.00 short")]
 
+const short_day_deposit: List<Step> = short_day + [("\t", "write the slip")]
+
 const largest_counts = "999999\r".repeat(19)
 
 // This has the largest count of every piece, a target that takes most of them, and 100,000 sales
@@ -163,6 +192,48 @@ fn ordinary_day(folder: Path) {
     ("\t\t50\r\ty", "The drawer is balanced."),
     ("\tw", "Saved as ./slip-"),
   ])
+}
+
+fn command_line(folder: Path) {
+  for name in ["a", "b"] { io.make_folders("{folder}/{name}") }
+  check_no_form(folder, "{program()} a b", 2, "too many arguments")
+  check_no_form(folder, "{program()} --help", 0, "usage: closeout [FOLDER]")
+  for name in ["a", "b"] { check_saved("{folder}/{name}", "", "", 0) }
+}
+
+fn plan_that_is_a_pipe(folder: Path) {
+  file_details.make_pipe("{folder}/change-plan.txt", 0o644)
+  check_no_form(folder, "{program()}", 1, "the plan can't be read")
+}
+
+// The link leads out of the slip's folder, so it's followed only from the folder that holds both.
+fn plan_that_is_a_link(folder: Path) {
+  io.save("{folder}/plan.txt", "20 $1 notes\n")
+  io.make_folders("{folder}/reg1")
+  file_details.make_symlink("../plan.txt", "{folder}/reg1/change-plan.txt")
+
+  steps: List<Step> = [("", "Change plan: $20.00"), ("q", "no slip was written")]
+  _ = Register.after(folder, steps, "{program()} reg1").finish(:exited(1))
+  check_no_form("{folder}/reg1", "{program()}", 1, "the plan can't be read")
+}
+
+// The terminal's modes are put back after w, whether or not the slip could be saved.
+fn terminal_modes_after_w(folder: Path) {
+  for is_removed in [false, true] {
+    io.make_folders("{folder}/slips")
+    register = Register.after(folder, short_day_deposit, "{program()} slips")
+    if register.modes().has(:echo) { panic("the form should have turned the echo off") }
+    if is_removed { io.remove_tree("{folder}/slips") }
+    register.terminal.add("w".bytes)
+
+    output = register.finish(:exited(if is_removed { 1 } else { 0 }))
+    outcome = if is_removed { "the slip wasn't saved" } else { "Saved as slips/slip-" }
+    for text in ["CASH DRAWER CLOSEOUT", "Deposit $5.00, and keep $150.00", "Checked by", outcome] {
+      if not output.contains(text) { panic("it didn't show {text}, but {output}") }
+    }
+
+    if register.modes() != starting_modes() { panic("the terminal's modes weren't put back") }
+  }
 }
 
 fn unfinished_closeouts(folder: Path) {
@@ -280,6 +351,10 @@ fn run<E>(name: Str, scenario: fn(Path) fails E | io.Error) {
 
 fn main() {
   run("an ordinary day", ordinary_day)
+  run("a wrong command line, and --help", command_line)
+  run("a plan that's a named pipe", plan_that_is_a_pipe)
+  run("a plan that's a link", plan_that_is_a_link)
+  run("the terminal's modes after w", terminal_modes_after_w)
   run("unfinished closeouts", unfinished_closeouts)
   run("interruptions after w", interruptions_after_w)
   run("Ctrl-C while printing", ctrl_c_while_printing)

@@ -7,7 +7,7 @@ import server/scenarios {
 import /src/main { time_to_stop }
 import ./machine {
   Entries, at_closing_time, at_deposit, at_result, back, files, first_slip, holds, interruptions,
-  leave, press, screen, second_slip,
+  leave, press, screen, second_slip, write_slip,
 }
 
 fn is_whole_slip(text: Str, deposit: Str = "$5.00") -> Bool {
@@ -54,6 +54,18 @@ test "keys that follow w can't change or lose the slip" with scenarios {
     app = at_deposit()
     press(app, "w" + back.repeat(4) + "1\t", "Saved as")
     expect app.wait_for_exit(1s) == 0 and holds(first_slip, "Deposit $5.00, and keep $150.00")
+  })
+}
+
+test "a slip has the local date and time, or UTC if the time zone is unknown" with scenarios {
+  (setting, name, closed_at) = each(
+    ("TZ=JST-9", "slip-2027-01-07.txt", "2027-01-07 06:30 JST"),
+    ("TZ=Nowhere/None", first_slip, "2027-01-06 21:30 UTC"),
+  )
+  at_closing_time(settings: [setting], scene: () => {
+    write_slip(at_result())
+    expect files() == [name]
+    expect read_file(name) is some(saved) and saved.lines()[1] == closed_at
   })
 }
 

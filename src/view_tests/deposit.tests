@@ -77,12 +77,37 @@ test "the whole table can be read with rolls to open, and with the largest count
   _ = follow_deposit(register.deposit_lines(), day.counted, day.opening)
 }
 
+test "a target of $2,000 can keep a $100 note while $20 notes are deposited" {
+  day = Day { opening: 2000, counted: Tally.of([(:hundred, 40), (:fifty, 20), (:twenty, 200)]) }
+  register = after(keys_for(day) + "\ty\t")
+  expect register.result().split.kept == Tally.of([(:hundred, 1), (:twenty, 95)])
+  expect register.screen.contains("Deposit $7,000.00, and keep $2,000.00")
+}
+
 // With a plan
 
 test "the deposit step keeps what the plan asks for" {
   day = Day { opening: 20, counted: Tally.of([(:five, 4), (:one, 20)]) }
   screen = after(keys_for(day) + "\ty\t", "3 $5 notes").screen
   expect screen.lines().map(plain_words).has("$5 notes 4 3 1 $5.00")
+}
+
+test "a plan can leave odd pieces in the starting change of a drawer that isn't low" {
+  notes: List<(Piece, Size)> = [(:ten, 20), (:five, 40), (:one, 56)]
+  coins: List<(Piece, Size)> = [(:quarter, 48), (:dime, 60), (:nickel, 40), (:penny, 200)]
+  rolls: List<(Piece, Size)> = [
+    (:dollar_roll, 1),
+    (:quarter_roll, 2),
+    (:dime_roll, 2),
+    (:nickel_roll, 2),
+    (:penny_roll, 4),
+  ]
+  day = Day { opening: 200, counted: Tally.of(notes + coins + rolls) }
+  register = after(keys_for(day) + "\ty\t", "160 dimes")
+  kept = register.result().split.kept
+  expect kept.get(:dime) == 60 and kept.get(:dime_roll) == 2 and kept.get(:dollar_roll) == 1
+  expect register.screen.contains("Deposit $339.00, and keep $200.00")
+  expect register.screen.contains("The starting change meets the plan.")
 }
 
 // Only the deposit table's rows end in an amount.

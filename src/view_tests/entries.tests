@@ -4,7 +4,8 @@ import /src/cashier { card_sale, cash_sale }
 import /src/day { Payout }
 import /src/money { Amount }
 import ./register {
-  after, back, busy_day, down, escape, pasted, plain_words, to_count, to_payouts, to_sales, up,
+  delete, usual_drawer, after, back, busy_day, down, escape, pasted, plain_words, to_count,
+  to_payouts, to_sales, up,
 }
 
 // The Start step
@@ -145,6 +146,24 @@ test "a correction that's refused leaves its entry as it was" {
 test "a pasted list goes after the sales that were typed" {
   register = after(to_sales + "1\r{up}" + pasted("2 card\r3 cash\r") + "4c")
   expect register.form.day.sales == [cash_sale(1), card_sale(2), cash_sale(3), card_sale(4)]
+}
+
+test "Delete removes a payout for good, and a list that's pasted twice is added twice" {
+  var register = after(usual_drawer + "12\rmilk\r{up}{delete}")
+  expect register.form.notice == "Removed a payout of $12.00. milk"
+  expect register.screen.contains(register.form.notice)
+
+  register.press("\t")
+  for _ in 0..2 {
+    register.press(pasted("5 cash\r8 card"))
+    expect register.screen.contains("Added 2 sales.")
+  }
+
+  register.press("\t")
+  expect plain_words(register.screen).contains("with 0 payouts and 4")
+  register.press("y")
+  expect register.form.day.sales.size == 4
+  expect register.screen.contains("The drawer is $5.00 short.")
 }
 
 test "a paste with a bad line, or on another step, adds nothing" {

@@ -51,6 +51,9 @@ pub const to_count = "150\t"
 pub const to_payouts = "150\t\t"
 pub const to_sales = "150\t\t\t"
 
+// These open with $150, count the short day's seven $20 and three $5 notes, and reach the payouts.
+pub const usual_drawer = to_count + "\r\r7\r\r3\t"
+
 // Cash sales of 5, 6 and 7, with the first selected.
 pub const on_first_sale = to_sales + "5\r6\r7\r" + up.repeat(3)
 

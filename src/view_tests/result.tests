@@ -1,11 +1,14 @@
 // The Result step.
 import /src/cash { Tally }
 import /src/cashier {
-  Blunder, Sketch, card_sale_cents, cash_sale, check_outcome, corrected, excess_cents, read_advice,
+  lines_like, Blunder, Sketch, card_sale_cents, cash_sale, check_outcome, corrected, excess_cents,
+  read_advice,
 }
 import /src/day { Day }
 import /src/money { Usd }
-import ./register { Register, after, back, busy_day, down, keys_for, plain_words, to_result, up }
+import ./register {
+  usual_drawer, Register, after, back, busy_day, down, keys_for, plain_words, to_result, up,
+}
 
 // With a first difference of $100,000 or more, the warning's last word can be on the next line.
 fn Register.with_warning_unwrapped(self) -> Text {
@@ -24,6 +27,22 @@ test "a shortage is shown with its possible causes" {
 test "a difference that nothing matches gets no suggestion" {
   screen = after(busy_day + "-17.77\r\ty").screen
   expect screen.contains("is $7.77 over") and screen.contains("No single simple mistake")
+}
+
+test "a refund without its minus isn't suggested, but can be typed over" {
+  var register = after(usual_drawer + "\t12.35\r7.35\r\ty")
+  expect register.screen.contains("The drawer is $14.70 short.")
+  expect register.screen.contains("No single simple mistake matches that amount.")
+  register.press("{back}{up}-7.35\t")
+  expect register.screen.contains("The drawer is balanced.")
+  expect register.screen.lines().any(line => line.trim().ends_with("At first: $14.70 short."))
+}
+
+test "a recount can be suggested that's just over the largest count" {
+  day = Day { opening: 10_000, counted: Tally.of([(:penny, 999_999)]) }
+  screen = after(keys_for(day) + "\ty").screen
+  expect screen.contains("The drawer is $0.01 short.")
+  expect lines_like("- _", screen) == ["Recount the pennies: there may be 1000000, not 999999."]
 }
 
 test "causes that don't fit on the screen can all be scrolled to" {

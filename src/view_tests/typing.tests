@@ -2,7 +2,7 @@
 import /src/cashier { card_sale, cash_sale, cells }
 import ./register {
   Field, Key, Register, after, backspace, delete, down, escape, keyboard, on_first_sale, to_count,
-  to_payouts, to_sales, to_terminal, up,
+  to_payouts, to_sales, to_terminal, up, usual_drawer,
 }
 
 // Backspace and Escape
@@ -100,7 +100,7 @@ fn Register.listed_keys(self) -> List<Text> {
 }
 
 test "a payout's reason that's typed too early doesn't quit" {
-  var register = after(to_count + "\r\r7\r\r3\t12 quarterly fee")
+  var register = after(usual_drawer + "12 quarterly fee")
   expect not register.session.has_quit() and not register.is_asked_to_quit()
   expect not register.listed_keys().has("q")
   register.press("\r")

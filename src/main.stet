@@ -10,14 +10,10 @@ import system
 import tasks
 import terminal
 import unix
-import zone
 import extra/term_ui as ui
-import ./balance { Balance }
-import ./closeout { Closeout }
 import ./form { Form }
-import ./plan { BadLine, Plan }
-import ./record
-import ./slip
+import ./papers { Written, keep_record, save_slip }
+import ./plan_file
 import ./view
 
 // Counts a cash drawer, picks tomorrow's starting change and writes a deposit slip.
@@ -38,15 +34,8 @@ const stop_signals: List<unix.SignalKind> = [:int, :term, :hup, :quit]
 // How long the program has to finish after one of those.
 pub const time_to_stop = 5s
 
-// How long other registers may hold up a slip's save.
-const max_slip_wait = 3s
-
 // How long the terminal gets to take the end of a slip, before a Ctrl-C could make it drop that.
 const time_to_show = 50ms
-
-// A slip that has yet to be printed, and what came of saving it.
-type Written { text: Text, outcome: Outcome }
-type Outcome = saved(Path) | failed(io.Error)
 
 // The form ends by tidying the terminal with a `write`, which no signal cancels, so a hung terminal
 // would block it ahead of the save. Leaving the full screen tidies up too, so this leaves it out.
@@ -58,22 +47,9 @@ ScreenWithoutTidying is ScreenIo {
   fn write(self, _text: Str) {}
 }
 
-fn read_plan(path: Path) -> Plan {
-  // A link that leads nowhere exists, so it isn't mistaken for having no plan.
-  if not io.exists(path) { return Plan {} }
-
-  // Reading a named pipe could wait forever.
-  if io.stat(path) is some(found) and found.kind is not :file | :folder {
-    fail io.error(path, :not_file)
-  }
-
-  // A byte that isn't UTF-8 is in no name, so its line is refused like any other wrong one.
-  Plan.read(io.read(path).utf8_lossy())
-}
-
 // Takes over the terminal, runs the form to its end, puts the terminal back and prints any slip.
 fn close_out(edit form: Form, folder: Path) -> u8 {
-  claim if result == 0 { save(paper: :slip) returned _ }
+  claim if result == 0 { papers.save(paper: :slip) returned _ }
   claim before print_slip(printed) { last save_slip returned written and written == printed }
   claim after save_slip(_, _) returned _ { print_slip called }
 
@@ -120,94 +96,6 @@ fn run_form(edit form: Form, folder: Path, edit written: Written?) -> ui.Ending 
   ending
 }
 
-// The local date, and the date and time as a heading gives them.
-fn local_now() -> (Text, Text) {
-  // The heading names its time zone, so UTC misleads nobody.
-  local = zone.local(system.time_zone()) catch _ { zone.Zone.new_utc() }
-  now = Clock.now()
-  (local.format("%Y-%m-%d", now), local.format("%Y-%m-%d %H:%M %Z", now))
-}
-
-type Paper = slip | unfinished
-
-// Later papers of the same sort and day are numbered from 2.
-fn file_name(paper: Paper, date: Str, number: Int) -> Text {
-  if number == 1 { "{paper.name}-{date}.txt" } else { "{paper.name}-{date}-{number}.txt" }
-}
-
-// `max_wait` is for other registers' saves, of all the names that this tries.
-fn save(paper: Paper, folder: Path, date: Str, text: Str, max_wait: Duration) -> Path {
-  claim if succeeds { io.save_new(path: result) returned _ }
-  claim before io.save_new(_, data, _) { data == text.bytes }
-
-  start = Clock.monotonic()
-  var number = 1
-  loop {
-    path: Path = "{folder}/{file_name(paper, date, number)}"
-    wait = max(max_wait - (Clock.monotonic() - start), 0s)
-    io.save_new(path, text, wait) catch io.Error { reason: :exists, .. } {
-      number += 1
-      continue
-    }
-
-    return path
-  }
-}
-
-fn keep_record(balance: Balance, folder: Path) {
-  // It always tries to save this balance's record, and always says something afterward.
-  claim save.calls.size == 1 and Log.line called
-  claim before record.text(worded, _) { worded == balance }
-  claim before save(paper, _, _, saved, _) {
-    paper is :unfinished and last record.text returned text and saved == text
-  }
-
-  (date, left_at) = local_now()
-  path = save(:unfinished, folder, date, record.text(balance, left_at), forever) catch e {
-    return Log.line("closeout: the record couldn't be saved: {e}")
-  }
-
-  Log.line("closeout: a record was saved as {path.display()}")
-}
-
-// The name of that date's first record, if the folder holds it.
-fn find_record(folder: Path, date: Str) -> Text? {
-  claim (result is not none) == (io.exists returned true)
-
-  name = file_name(:unfinished, date, 1)
-
-  // This mustn't cost the cashier the slip.
-  is_there = io.exists("{folder}/{name}") catch e {
-    Log.line("closeout: can't tell whether a closeout was left unfinished today: {e}")
-    return none
-  }
-
-  if is_there { name } else { none }
-}
-
-fn save_slip(closeout: Closeout, folder: Path) -> Written {
-  claim (result.outcome is :saved(_)) == (save(paper: :slip) returned _)
-
-  // What's saved and what's returned to be printed are both this closeout's slip.
-  claim before slip.text(worded, _, named) {
-    worded == closeout and last find_record returned found and named == found
-  }
-
-  claim before save(paper, _, _, saved, _) {
-    paper is :slip and last slip.text returned text and saved == text
-  }
-
-  claim last slip.text returned text and result.text == text
-
-  (date, closed_at) = local_now()
-  text = slip.text(closeout, closed_at, find_record(folder, date))
-  path = save(:slip, folder, date, text, max_slip_wait) catch e {
-    return Written { text, outcome: :failed(e) }
-  }
-
-  Written { text, outcome: :saved(path) }
-}
-
 // The terminal may have closed by now. Unlike Console.print, this then leaves the exit code alone.
 fn print(text: Str) {
   claim io.write_stdout("{text}\n".bytes) called
@@ -245,7 +133,7 @@ fn print_slip(written: Written) -> u8 {
 }
 
 pub fn main() -> u8 {
-  claim if result == 0 { save(paper: :slip) returned _ or cli.report called }
+  claim if result == 0 { papers.save(paper: :slip) returned _ or cli.report called }
 
   options = cli.read<Options>("closeout") catch e { return cli.report(e) }
   folder: Path = options.folder?.path() else "."
@@ -256,15 +144,7 @@ pub fn main() -> u8 {
     return io.report(1, "closeout: {folder.display()} isn't a folder")
   }
 
-  plan_path: Path = "{folder}/change-plan.txt"
-  plan = read_plan(plan_path) catch e {
-    return match e {
-      BadLine(bad) =>
-        io.report(1, "closeout: line {bad.number} of {plan_path.display()} {bad.problem.message}")
-      io.Error(reason) => io.report(1, "closeout: the plan can't be read: {reason}")
-    }
-  }
-
+  plan = plan_file.load(folder) catch e { return io.report(1, "closeout: {e.message}") }
   var form = Form.new(plan)
 
   // The screen catches these too, but not from when it's put back until the slip is printed.

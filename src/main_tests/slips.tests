@@ -4,7 +4,7 @@ import tasks
 import server/scenarios {
   HostProcess, main_host, power_loss, read_file, set_disk_fault, write_file,
 }
-import /src/main { time_to_stop }
+import /src/signals { time_to_stop }
 import ./machine {
   Entries, at_closing_time, at_deposit, at_result, back, files, first_slip, holds, interruptions,
   leave, press, screen, second_slip, write_slip,

@@ -6,7 +6,8 @@ import ./mistakes
 import ./money { Usd }
 import ./order { Order }
 import ./plan { Plan }
-import ./split { Split, is_nearest }
+import ./rolls { is_nearest }
+import ./split { Split }
 import ./suggestions
 
 pub type Closeout {
@@ -31,11 +32,11 @@ pub fn Closeout.new(day: Day, first_day: Day, target: Usd, plan: Plan = Plan {})
   claim result.order.plan == plan
 
   // No plan changes the amount that's kept or deposited, or the rolls that are opened.
-  spec usual = Split.choose(day.counted, target)
-  claim cents_in(result.split.kept) == cents_in(usual.kept)
-    and cents_in(result.split.removed) == cents_in(usual.removed)
-    and result.split.available == usual.available
-  claim if plan.is_empty() { result.split == usual }
+  spec without_plan = Split.choose(day.counted, target)
+  claim cents_in(result.split.kept) == cents_in(without_plan.kept)
+    and cents_in(result.split.removed) == cents_in(without_plan.removed)
+    and result.split.available == without_plan.available
+  claim if plan.is_empty() { result.split == without_plan }
 
   split = Split.choose(day.counted, target).with_plan(plan)
   Closeout {

@@ -46,4 +46,8 @@ fn read_need(line: Str, earlier: [Need]) -> Need {
 
 pub fn Plan.is_empty(self) -> Bool { @needs.is_empty() }
 
+pub fn Plan.is_met_by(self, change: Tally) -> Bool {
+  @needs.all(need => need.missing_from(change) == 0)
+}
+
 pub fn Plan.value(self) -> Usd { @needs.sum(need => need.piece.value * need.count) }

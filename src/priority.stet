@@ -1,11 +1,28 @@
 // Of the ways to make an amount, finds one that serves a list of needs in their order.
 import ./cash { Tally, cents_in, is_within }
 import ./exact { find_way, is_way }
+import ./mix
 import ./plan { Need }
 
 // `needed` is the part of `whole` that gives each need what it gets. Any other way to make the
 // amount that includes those pieces is as good.
 pub data Way { needed: Tally, whole: Tally }
+
+// Makes the amount of `change` from the pieces that the needs get, and the rest of it by shares.
+pub fn best_change(drawer: Tally, change: Tally, needs: [Need]) -> Tally {
+  proved require is_within(change, drawer)
+  claim is_within(result, drawer) and cents_in(result) == cents_in(change)
+
+  way = best_way(drawer, change, needs)
+  unneeded = drawer.minus(way.needed)
+  any_rest = way.whole.minus(way.needed)
+  rest = mix.by_shares(unneeded, any_rest.total())
+
+  // The mix is the nearest to its amount, and `any_rest` shows that this can be hit.
+  prove is_within(any_rest, unneeded)
+  prove cents_in(rest) == cents_in(any_rest)
+  way.needed.plus(rest)
+}
 
 // The amount is that of `any_way`. The first need gets as much of its count as any way can give,
 // the second as much as it can without taking from the first's, and so on.

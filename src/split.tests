@@ -1,3 +1,4 @@
+import ./cash { piece_count }
 import ./owner { Till, best_served, cents_held, held, served }
 
 const ordinary = Tally { counts: [2, 1, 18, 9, 14, 1, 63, 2, 0, 47, 38, 22, 61, 0, 0, 3, 2, 2, 3] }
@@ -122,27 +123,29 @@ test "a tie goes to the higher amount if that leaves a roll sealed" {
   expect opened_coins(split) == [] and split.excess() == 0.25
 }
 
-fn planned(counted: Tally, target: Usd, plan: Str) -> Split {
+fn split_with_plan(counted: Tally, target: Usd, plan: Str) -> Split {
   Split.choose(counted, target).with_plan(Plan.read(plan))
 }
 
 test "an earlier line of the plan comes before a later one" {
   counted = Tally.of([(:five, 4), (:one, 20)])
-  expect planned(counted, 20, "12 $1 notes\n3 $5 notes").kept == Tally.of([(:five, 1), (:one, 15)])
-  expect planned(counted, 20, "3 $5 notes\n12 $1 notes").kept == Tally.of([(:five, 3), (:one, 5)])
+  expect split_with_plan(counted, 20, "12 $1 notes\n3 $5 notes").kept
+    == Tally.of([(:five, 1), (:one, 15)])
+  expect split_with_plan(counted, 20, "3 $5 notes\n12 $1 notes").kept
+    == Tally.of([(:five, 3), (:one, 5)])
 }
 
 test "the plan gives way to the amount, and opens no roll" {
-  expect planned(Tally.of([(:twenty, 1), (:one, 3)]), 20, "3 $1 notes").kept
+  expect split_with_plan(Tally.of([(:twenty, 1), (:one, 3)]), 20, "3 $1 notes").kept
     == Tally.of([(:twenty, 1)])
-  split = planned(Tally.of([(:one, 5), (:dime_roll, 1)]), 3, "10 dimes")
+  split = split_with_plan(Tally.of([(:one, 5), (:dime_roll, 1)]), 3, "10 dimes")
   expect split.kept == Tally.of([(:one, 3)]) and opened_coins(split) == []
 }
 
 test "what the plan doesn't need is a useful mix" {
-  expect planned(ordinary, 150, "20 $1 notes\n40 dimes") == Split.choose(ordinary, 150)
+  expect split_with_plan(ordinary, 150, "20 $1 notes\n40 dimes") == Split.choose(ordinary, 150)
 
-  kept = planned(ordinary, 150, "200 pennies\n1 $20 notes").kept
+  kept = split_with_plan(ordinary, 150, "200 pennies\n1 $20 notes").kept
   expect held(kept, :penny) >= 200 and kept.counts[..3] == [0, 0, 1]
   expect kept.get(:ten) >= 1 and kept.get(:five) >= 5 and kept.get(:one) >= 30
   expect held(kept, :quarter) >= 40 and held(kept, :dime) >= 40 and held(kept, :nickel) >= 20
@@ -154,11 +157,12 @@ test "a plan gets the most that it can from the same amount and the same open ro
 ) {
   counted = till.drawer()
   target = Usd.units(cents_held(counted) * (percent % 110) / 100 / 5 * 5)
-  usual = Split.choose(counted, target)
-  split = usual.with_plan(Plan { needs: till.needs() })
-  expect split.available == usual.available and cents_held(split.kept) == cents_held(usual.kept)
+  without_plan = Split.choose(counted, target)
+  split = without_plan.with_plan(Plan { needs: till.needs() })
+  expect split.available == without_plan.available
+    and cents_held(split.kept) == cents_held(without_plan.kept)
   expect served(split.kept, till.needs())
-    == best_served(usual.available, cents_held(usual.kept), till.needs())
+    == best_served(without_plan.available, cents_held(without_plan.kept), till.needs())
 }
 
 // Drawers with plenty of the usual pieces
@@ -173,7 +177,7 @@ test "a roll of $1 coins isn't kept in place of the usual coins" {
   expect split.removed.get(:dollar_roll) == 1
 }
 
-test "nor are halves" {
+test "halves aren't kept in place of the usual coins" {
   counted = Tally.of([
     (:ten, 1),
     (:five, 3),
@@ -192,15 +196,6 @@ test "a low drawer keeps its $2 notes, though its tens and fives would make the 
   expect split.kept == Tally.of([(:ten, 5), (:five, 14), (:two, 15)])
 }
 
-test "a drawer is low once it's short of any of the four shares" {
-  enough = Tally.of([(:ten, 4), (:five, 14), (:one, 70), (:quarter_roll, 7), (:half, 99)])
-  expect not is_low(enough, 250) and is_low(enough, 250.01)
-  var short = copy enough
-  piece = each(Piece.ten, Piece.five, Piece.one, Piece.quarter_roll)
-  short.set(piece, enough.get(piece) - 1)
-  expect is_low(short, 250)
-}
-
 test "a drawer that isn't low keeps an odd piece if the amount needs it, and opens no roll" {
   counted = Tally.of([(:ten, 1), (:five, 3), (:one, 15), (:half, 1), (:quarter_roll, 2)])
   split = Split.choose(counted, 50.50)
@@ -208,6 +203,7 @@ test "a drawer that isn't low keeps an odd piece if the amount needs it, and ope
 }
 
 test "a plan can still ask for odd pieces" {
-  expect planned(with_dollar_roll, 200, "25 $1 coins").kept.get(:dollar_roll) == 1
-  expect planned(with_dollar_roll, 200, "20 $1 notes") == Split.choose(with_dollar_roll, 200)
+  expect split_with_plan(with_dollar_roll, 200, "25 $1 coins").kept.get(:dollar_roll) == 1
+  expect split_with_plan(with_dollar_roll, 200, "20 $1 notes")
+    == Split.choose(with_dollar_roll, 200)
 }

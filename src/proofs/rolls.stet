@@ -1,14 +1,5 @@
-// Terms and lemmas that carry the proof about picking over to a drawer with rolls in it.
-part of split
-
-proof fn worth_is_cents_in(picks: [Int], tally: Tally, stacks: [Stack]) {
-  require picks.size == piece_count and stacks.size == piece_count
-  require every at in 0..piece_count {
-    picks[at] == tally.counts[at] and stacks[at].cents == Piece.all[at].value.units
-  }
-
-  claim picking.worth(picks, stacks, 0) == cents_in(tally)
-}
+// Terms and a lemma for the proof that one open roll of each coin is enough.
+part of rolls
 
 // Whether `opened` is `counted` with one roll opened of every coin that has any.
 spec fn has_one_of_each_open(opened: Tally, counted: Tally) -> Bool {
@@ -54,8 +45,4 @@ proof fn one_open_roll_is_enough(part: Tally, counted: Tally, opened: Tally) {
   }
 
   prove is_within(same, opened) and cents_in(same) == cents_in(part)
-}
-
-proof fn split_keeps_value(split: Split) {
-  claim cents_in(split.kept) + cents_in(split.removed) == cents_in(split.counted)
 }

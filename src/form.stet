@@ -21,9 +21,12 @@ pub table Step | title: Str {
 
 pub fn Step.is_entry(self) -> Bool { self is :start | :count | :payouts | :sales }
 
-pub const opening_row = 0
-pub const target_row = 1
-pub const terminal_row = 2
+// The Start step's rows, from the top.
+pub table StartRow | title: Str {
+  opening          | "Cash in the drawer at opening"
+  target           | "Starting change for tomorrow"
+  terminal_total   | "Card terminal's total"
+}
 
 // Why what was typed can't be entered.
 table Refusal     | message: Str {
@@ -105,9 +108,18 @@ pub fn Form.has_revealed(self) -> Bool { @first_day is not none }
 // Tomorrow starts as today did, unless the cashier says otherwise.
 pub fn Form.target(self) -> Amount { @chosen_target else @day.opening }
 
+// What has been entered on that row, or for the target, what it defaults to.
+pub fn Form.start_amount(self, row: StartRow) -> Amount? {
+  match row {
+    :opening => if @has_opening { @day.opening } else { none }
+    :target => @target()
+    :terminal_total => @day.terminal_total
+  }
+}
+
 pub fn Form.row_count(self) -> Size {
   match @step {
-    :start => 3
+    :start => StartRow.all.size
     :count => piece_count
     :payouts => @day.payouts.size + 1
     :sales => @day.sales.size + 1
@@ -120,7 +132,9 @@ pub fn Form.is_on_blank_row(self) -> Bool {
   @step is :payouts | :sales and @row + 1 == @row_count()
 }
 
-pub fn Form.is_on_terminal_row(self) -> Bool { @step is :start and @row == terminal_row }
+pub fn Form.is_on_terminal_row(self) -> Bool {
+  @step is :start and @row == Int(StartRow.terminal_total)
+}
 
 pub fn Form.is_typing(self) -> Bool { not @typed.is_empty() }
 
@@ -240,7 +254,7 @@ pub fn Form.blank_terminal_total(edit self) {
 pub fn Form.next_step(edit self) {
   if not @leave_row() { return }
   if not @has_opening {
-    @row = opening_row
+    @row = Int(StartRow.opening)
     return @refuse(:no_opening)
   }
 
@@ -330,12 +344,14 @@ fn Form.store_typed(edit self) {
   if @is_on_blank_row() { fail Refusal.unfinished }
 
   match @step {
-    :start if @row == opening_row => {
-      @day.opening = read_cash(@typed)
-      @has_opening = true
+    :start => match StartRow.all[@row] {
+      :opening => {
+        @day.opening = read_cash(@typed)
+        @has_opening = true
+      }
+      :target => @chosen_target = read_cash(@typed)
+      :terminal_total => @day.terminal_total = read_signed(@typed)
     }
-    :start if @row == target_row => @chosen_target = read_cash(@typed)
-    :start => @day.terminal_total = read_signed(@typed)
     :count => @day.counted.set(Piece.all[@row], read_count(@typed))
     :payouts => @day.payouts[@row].amount = read_payout(@typed)
     :sales => @day.sales[@row].amount = read_sale(@typed)

@@ -4,7 +4,7 @@ import extra/tui { Style }
 import ./balance { Balance }
 import ./cash { Kind, Piece }
 import ./closeout { Closeout }
-import ./form { Form, Step, opening_row, target_row, terminal_row }
+import ./form { Form, StartRow, Step }
 import ./money { Amount, dollars }
 import ./slip
 
@@ -89,29 +89,7 @@ fn step_bar(current: Step) {
 
 fn start_page(edit form: Form) {
   ui.text("Type each amount in dollars, like 150 or 150.25, then Enter.")
-  ui.column(() => {
-    ui.row(() => {
-      ui.label("Cash in the drawer at opening", width: :fixed(32))
-      field(
-        form,
-        opening_row,
-        if form.has_opening { dollars(form.day.opening) } else { "" },
-        amount_width,
-      )
-    })
-
-    ui.row(() => {
-      ui.label("Starting change for tomorrow", width: :fixed(32))
-      field(form, target_row, dollars(form.target()), amount_width)
-    })
-
-    ui.row(() => {
-      ui.label("Card terminal's total", width: :fixed(32))
-      field(form, terminal_row, form.day.terminal_total.map(dollars) else "", amount_width)
-      ui.label("  optional", style: muted)
-    })
-  })
-
+  ui.column(() => for row in StartRow.all { start_field(form, row) })
   if not form.plan.is_empty() { ui.label("Change plan: {dollars(form.plan.value())}") }
   ui.text("The expected cash stays hidden until the count, payouts and sales are in.", style: muted)
   if form.is_on_terminal_row()
@@ -121,6 +99,14 @@ fn start_page(edit form: Form) {
   }
 
   field_keys(edit form)
+}
+
+fn start_field(form: Form, row: StartRow) {
+  ui.row(() => {
+    ui.label(row.title, width: :fixed(32))
+    field(form, Int(row), form.start_amount(row).map(dollars) else "", amount_width)
+    if row is :terminal_total { ui.label("  optional", style: muted) }
+  })
 }
 
 fn count_page(edit form: Form) {

@@ -17,8 +17,6 @@ const bad = Style { color: :red, bold: true }
 const count_width = 7
 const amount_width = 16
 
-const quit_key = 'q'
-
 // This runs again after every key, so the form may change only inside a handler.
 pub fn show(edit form: Form) {
   // The expected cash is worked out only for a step after the reveal, and that takes a y.
@@ -28,6 +26,17 @@ pub fn show(edit form: Form) {
   claim before Form.confirm_reveal(_) {
     last ui.is_pressed(key, _, _) returned true and key == :char('y')
   }
+
+  // No page can add a key that misses the rule about typing. Dialogs and lists have their own keys.
+  claim never uses ui.is_pressed except [
+    is_key,
+    is_card_key,
+    quit_dialog,
+    reason_dialog,
+    reveal_dialog,
+    ui.table_list,
+    ui.scroll_list,
+  ]
 
   ui.column(padding: (1, 0), () => {
     step_bar(form.step)
@@ -45,14 +54,15 @@ pub fn show(edit form: Form) {
     ui.key_help()
   })
 
-  if form.step != :deposit and ui.is_pressed(:tab, help: "next step") { form.next_step() }
-  if form.step != :start and ui.is_pressed(:tab, mods: :shift, help: "back") {
-    form.previous_step()
-  }
+  if form.step != :deposit and is_key(form, :tab, help: "next step") { form.next_step() }
+  if form.step != :start and is_key(form, :tab, mods: :shift, help: "back") { form.previous_step() }
 
-  if not form.is_typing() and ui.is_pressed(:char(quit_key), help: "quit") {
+  if is_key(form, :char('q'), help: "quit") {
     if form.is_blank() { ui.quit() } else { form.ask_to_quit() }
   }
+
+  // This has to come after every key, since it takes any character that they've left.
+  if form.step.is_entry() { take_typing(edit form) }
 
   // Ctrl-C asks too, even from a dialog. A second one is left to interrupt the program.
   ui.intercept_keys(event => {
@@ -92,9 +102,7 @@ fn start_page(edit form: Form) {
   ui.column(() => for row in StartRow.all { start_field(form, row) })
   if not form.plan.is_empty() { ui.label("Change plan: {dollars(form.plan.value())}") }
   ui.text("The expected cash stays hidden until the count, payouts and sales are in.", style: muted)
-  if form.is_on_terminal_row()
-      and not form.is_typing()
-      and ui.is_pressed(:char('x'), help: "blank") {
+  if form.is_on_terminal_row() and is_key(form, :char('x'), help: "blank") {
     form.blank_terminal_total()
   }
 
@@ -166,18 +174,18 @@ fn entry_list(edit form: Form, title: Str, detail_title: Str) {
   if selected != form.row { form.select(selected) }
 
   if form.step is :sales and form.is_on_blank_row() {
-    if ui.is_pressed(:enter, help: "cash") { form.enter() }
-    if ui.is_pressed(:char('c'), help: "card") { form.add_sale(:card) }
-  } else if ui.is_pressed(:enter, help: if form.is_on_blank_row() { "add" } else { "next" }) {
+    if is_key(form, :enter, help: "cash") { form.enter() }
+    if is_card_key() { form.add_sale(:card) }
+  } else if is_key(form, :enter, help: if form.is_on_blank_row() { "add" } else { "next" }) {
     form.enter()
   }
 
-  if not form.is_on_blank_row() and not form.is_typing() {
-    if form.step is :sales and ui.is_pressed(:char(' '), help: "cash/card") { form.switch_tender() }
-    if ui.is_pressed(:char('x'), help: "remove") or ui.is_pressed(:delete) { form.remove_entry() }
+  if not form.is_on_blank_row() {
+    if form.step is :sales and is_key(form, :char(' '), help: "cash/card") { form.switch_tender() }
+    if is_key(form, :char('x'), help: "remove") or is_key(form, :delete) { form.remove_entry() }
   }
 
-  typing_keys(edit form)
+  erasing_keys(edit form)
 }
 
 fn entry_cells(form: Form, row: Size) -> (Text, Text) {
@@ -282,7 +290,7 @@ fn deposit_page(edit form: Form) {
     if end - first < lines.size - 1 { ui.label("Up and Down show the rest.", style: warning) }
   })
 
-  if ui.is_pressed(:char('w'), help: "write the slip") {
+  if is_key(form, :char('w'), help: "write the slip") {
     form.accept()
     ui.quit()
   }
@@ -299,26 +307,40 @@ fn typed_over(form: Form, row: Size, value: Str) -> Text {
 }
 
 fn field_keys(edit form: Form) {
-  if ui.is_pressed(:enter, help: "next") { form.enter() }
-  if ui.is_pressed(:up, help: "previous") { form.select(form.row - 1) }
-  if ui.is_pressed(:down) { form.select(form.row + 1) }
-  typing_keys(edit form)
+  if is_key(form, :enter, help: "next") { form.enter() }
+  if is_key(form, :up, help: "previous") { form.select(form.row - 1) }
+  if is_key(form, :down) { form.select(form.row + 1) }
+  erasing_keys(edit form)
 }
+
+fn erasing_keys(edit form: Form) {
+  // Some terminals send Backspace as Ctrl-H.
+  if is_key(form, :backspace) or is_key(form, :char('h'), mods: :ctrl) { form.backspace() }
+  if form.is_typing() and is_key(form, :escape, help: "cancel") { form.discard_typed() }
+}
+
+// Telling keys from typing
+
+// While a row holds typing, no character is a key, and nor is Delete. So a stray one can't act on
+// an entry or quit, and the last line doesn't list it. The pages ask for their keys through this.
+fn is_key(form: Form, key: tui.Key, mods: tui.Mods = :plain, help: Str = "") -> Bool {
+  if form.is_typing() and mods is :plain and key is :char(_) | :delete { return false }
+  ui.is_pressed(key, mods, help)
+}
+
+// This is the one exception, since like Enter it ends the amount that's being typed.
+fn is_card_key() -> Bool { ui.is_pressed(:char('c'), help: "card") }
 
 // Characters that a field can't hold are typed too, and then refused. Skipping them would turn a
 // count of 1.5 into 15, or a sale of "12 50" into $1,250.
-fn typing_keys(edit form: Form) {
+fn take_typing(edit form: Form) {
   ui.on_event(event => {
     match event {
-      :key(:char(char), :plain) if char != quit_key or form.is_typing() => form.type_char(char)
+      :key(:char(char), :plain) => form.type_char(char)
       :paste(text) => form.paste(text)
       else => return false
     }
 
     true
   })
-
-  // Some terminals send Backspace as Ctrl-H.
-  if ui.is_pressed(:backspace) or ui.is_pressed(:char('h'), mods: :ctrl) { form.backspace() }
-  if form.is_typing() and ui.is_pressed(:escape, help: "cancel") { form.discard_typed() }
 }

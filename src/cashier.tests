@@ -267,6 +267,20 @@ pub fn cells(line: Str) -> List<Text> {
   line.split_text("  ").map(cell => Text(cell.trim())).filter(cell => not cell.is_empty())
 }
 
+// Drawn drawers
+
+// How many there are of a piece. Two cases are empty, so that a drawer lacks more of its pieces.
+pub type Heap = empty | also_empty | one | three | huge
+
+pub fn Heap.count(self, huge: Size) -> Size {
+  match self {
+    :empty | :also_empty => 0
+    :one => 1
+    :three => 3
+    :huge => huge
+  }
+}
+
 // Drawn days
 
 type Few = Int where 0 <= it <= 5

@@ -1,4 +1,4 @@
-import ./cashier { cents_of }
+import ./cashier { Heap, cents_of }
 
 test "it finds what taking the largest piece first would miss" {
   (drawer, cents) = each(
@@ -39,20 +39,13 @@ test "it finds every amount that the drawer can make, and none beside them" (sta
   }
 }
 
-table Heap | count: Size {
-  empty    | 0
-  bare     | 0
-  one      | 1
-  three    | 3
-  huge     | 333_333
-}
-
 test "it finds the amount of any part of a drawer" (heaps: [[Heap; 3]; 19]) {
+  huge = 333_333  // Three of these make the largest count.
   var least = Tally {}, part = Tally {}, drawer = Tally {}
   for at, piece in Piece.all {
-    least.set(piece, heaps[at][0].count)
-    part.set(piece, least.get(piece) + heaps[at][1].count)
-    drawer.set(piece, part.get(piece) + heaps[at][2].count)
+    least.set(piece, heaps[at][0].count(huge))
+    part.set(piece, least.get(piece) + heaps[at][1].count(huge))
+    drawer.set(piece, part.get(piece) + heaps[at][2].count(huge))
   }
 
   way = find_way(drawer, least, part.total().units) else panic("`part` is one way")

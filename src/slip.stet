@@ -32,12 +32,15 @@ fn sections(closeout: Closeout, closed_at: Str, record_name: Text?) -> List<List
 
   // The line about card sales comes right after the five amounts.
   claim if closeout.balance.card_line() is some(line) {
-    result[4] == amounts(closeout.balance) and result[5] == [line]
+    result is [_heading, _instructions, _table, _order, five_amounts, below_amounts, ..]
+      and five_amounts == amounts(closeout.balance)
+      and below_amounts == [line]
   }
 
   // They learn of an unfinished closeout too, just above where they sign.
   claim if record_name is some(name) {
-    result[result.size - 2] == ["Another closeout was left unfinished today: see {name}."]
+    result is [.., above_signatures, _signatures]
+      and above_signatures == ["Another closeout was left unfinished today: see {name}."]
   }
 
   [

@@ -1,5 +1,5 @@
 import ./cashier {
-  Blunder, Sketch, card_sale_cents, cells, check_card_line, check_outcome, corrected,
+  Blunder, Heap, Sketch, card_sale_cents, cells, check_card_line, check_outcome, corrected,
   follow_deposit, lines_like,
 }
 import ./day { Day, Payout, Sale }
@@ -94,19 +94,11 @@ fn deposit_lines(counted: Tally, target: Usd) -> List<Text> {
 }
 
 // With so few of each piece, rolls often have to be opened, and the target is often missed.
-table Heap | count: Size {
-  empty    | 0
-  bare     | 0
-  one      | 1
-  three    | 3
-  huge     | 999_999
-}
-
 test "doing what the slip says uses up the drawer, and comes to its totals" (
   heaps: [Heap; 19],
   cents: u16,
 ) {
-  counted = Tally.of(List.filled_by(19, at => (Piece.all[at], heaps[at].count)))
+  counted = Tally.of(List.filled_by(19, at => (Piece.all[at], heaps[at].count(huge: 999_999))))
   target = Usd.units(cents)
   expect follow_deposit(deposit_lines(counted, target), counted, target)
     == Split.choose(counted, target).kept.total().units
@@ -154,20 +146,20 @@ test "the terminal's total adds a line that's right to the cent, and changes no 
 ) {
   (blank, _) = sketch.with_blunder(blunder)
   plan = Plan { needs: till.needs() }
-  usual = text(Closeout.new(blank, blank, blank.opening, plan), "today")
-  check_card_line(usual, blank)
+  without_total = text(Closeout.new(blank, blank, blank.opening, plan), "today")
+  check_card_line(without_total, blank)
   for cents in [0, 1, -1, Int(gap)] {
     day = Day { ..blank, terminal_total: Usd.units(card_sale_cents(blank) + cents) }
     slip = text(Closeout.new(day, day, day.opening, plan), "today")
     check_card_line(slip, day)
     check_outcome(slip, day, day)
-    expect slip.cut_text("Card sales are").0 == usual.cut_text("The drawer is").0
+    expect slip.cut_text("Card sales are").0 == without_total.cut_text("The drawer is").0
   }
 }
 
 // The change plan. The target is the opening cash, and a semicolon stands for a line break.
 
-fn planned(opening: Usd, counts: [(Piece, Size)], plan: Str) -> Closeout {
+fn closeout_with_plan(opening: Usd, counts: [(Piece, Size)], plan: Str) -> Closeout {
   day = Day { opening, counted: Tally.of(counts) }
   Closeout.new(day, day, opening, Plan.read(plan.replace(";", "\n")))
 }
@@ -185,8 +177,11 @@ fn check_order(closeout: Closeout, amount: Str, rows: [Str]) {
 }
 
 test "notes that the plan needs aren't given" {
-  closeout =
-    planned(150, [(:twenty, 7), (:five, 3)], "20 $1 notes; 40 quarters; 2 $5 notes; 10 pennies")
+  closeout = closeout_with_plan(
+    150,
+    [(:twenty, 7), (:five, 3)],
+    "20 $1 notes; 40 quarters; 2 $5 notes; 10 pennies",
+  )
   check_order(closeout, "$40.00", [
     "$20 notes | 2 | 0",
     "$1 notes | 0 | 29",
@@ -196,7 +191,7 @@ test "notes that the plan needs aren't given" {
 }
 
 test "a drawer that's low on small notes keeps them all, and orders the rest" {
-  closeout = planned(
+  closeout = closeout_with_plan(
     200,
     [
       (:twenty, 30),
@@ -231,16 +226,16 @@ test "a drawer that's low on small notes keeps them all, and orders the rest" {
 
 test "if nothing can be got, it only says what's missing" {
   counts: [(Piece, Size); 2] = [(:five, 4), (:one, 20)]
-  expect order_lines(planned(20, counts, "12 $1 notes; 3 $5 notes"))
+  expect order_lines(closeout_with_plan(20, counts, "12 $1 notes; 3 $5 notes"))
     == ["Still missing 2 of the plan's 3 $5 notes."]
-  expect order_lines(planned(20, counts, "3 $5 notes; 12 $1 notes"))
+  expect order_lines(closeout_with_plan(20, counts, "3 $5 notes; 12 $1 notes"))
     == ["Still missing 7 of the plan's 12 $1 notes."]
-  expect order_lines(planned(0, [], "9999 pennies"))
+  expect order_lines(closeout_with_plan(0, [], "9999 pennies"))
     == ["Still missing 9,999 of the plan's 9,999 pennies."]
 }
 
 test "what the swap can't pay for follows it" {
-  closeout = planned(20, [(:twenty, 1), (:one, 3)], "3 $1 notes; 100 quarters")
+  closeout = closeout_with_plan(20, [(:twenty, 1), (:one, 3)], "3 $1 notes; 100 quarters")
   expect closeout.split.kept == Tally.of([(:twenty, 1)]) and closeout.split.removed.total() == 3
   check_order(closeout, "$20.00", [
     "$20 notes | 1 | 0",
@@ -251,14 +246,15 @@ test "what the swap can't pay for follows it" {
 }
 
 test "a sealed roll can meet the plan" {
-  closeout = planned(20, [(:twenty, 1), (:ten, 2), (:quarter_roll, 1)], "\r\n30 quarters\r\n")
+  closeout =
+    closeout_with_plan(20, [(:twenty, 1), (:ten, 2), (:quarter_roll, 1)], "\r\n30 quarters\r\n")
   expect closeout.split.kept == Tally.of([(:ten, 1), (:quarter_roll, 1)])
   expect instructions(closeout.split) == ["Deposit $30.00, and keep $20.00 as starting change."]
   expect order_lines(closeout) == ["The starting change meets the plan."]
 }
 
 test "a drawer that's under its target still gets an order" {
-  closeout = planned(150, [(:fifty, 1), (:twenty, 3), (:five, 2)], "60 $1 notes")
+  closeout = closeout_with_plan(150, [(:fifty, 1), (:twenty, 3), (:five, 2)], "60 $1 notes")
   expect instructions(closeout.split) == [
     "Deposit $0.00, and keep $120.00 as starting change.",
     "The drawer can't make $150.00, so that's $30.00 under the target.",
@@ -275,10 +271,11 @@ test "a plan changes only the deposit table's rows, and adds an order that can b
   closeout = Closeout.new(day, day, target, Plan { needs: till.needs() })
   follow_order(order_lines(closeout), closeout.split.kept, till.needs())
 
-  (slip, usual) = (text(closeout, "today"), text(Closeout.new(day, day, target), "today"))
-  (parts, usual_parts) = (slip.split_text("\n\n").list(), usual.split_text("\n\n").list())
-  expect parts[..2] == usual_parts[..2]
-  expect parts[if till.needs().is_empty() { 3 } else { 4 }..] == usual_parts[3..]
+  (slip, without_plan) = (text(closeout, "today"), text(Closeout.new(day, day, target), "today"))
+  (parts, parts_without_plan) =
+    (slip.split_text("\n\n").list(), without_plan.split_text("\n\n").list())
+  expect parts[..2] == parts_without_plan[..2]
+  expect parts[if till.needs().is_empty() { 3 } else { 4 }..] == parts_without_plan[3..]
   _ = follow_deposit(
     parts[1..3].flat_map(part => part.lines().map(line => Text(line))),
     day.counted,

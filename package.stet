@@ -9,7 +9,7 @@ limits src/main.stet
   // What the entries add up to reaches the screen only in a Closeout, which only the form can make.
   only src/balance, src/mistakes may use src/day.Day.expected, src/day.Day.difference, src/day.Day.card_gap
   only src/balance may use src/day.Day.sales_by, src/day.Day.paid_out
-  only src/closeout may use src/mistakes.explanations
+  only src/closeout may use src/mistakes.suggested
   only src/closeout, src/form may use src/balance.Balance.new
   only src/form may use src/closeout.Closeout.new
   only src/main may use src/form.Form.unfinished

@@ -12,12 +12,12 @@ import ./suggestions
 
 pub type Closeout {
   pub readonly balance: Balance,
-  pub readonly causes: List<Text>,
+  pub readonly suggestions: List<Text>,
   pub readonly split: Split,
   pub readonly order: Order,
 }
-  // The causes and the split are for this day, and no other.
-  claim @causes == causes_of(@balance.day)
+  // The suggestions and the split are for this day, and no other.
+  claim @suggestions == suggestions_of(@balance.day)
   claim @split.counted == @balance.day.counted
     and is_nearest(@split.kept, @balance.day.counted, @split.target)
 
@@ -41,7 +41,7 @@ pub fn Closeout.new(day: Day, first_day: Day, target: Usd, plan: Plan = Plan {})
   split = Split.choose(day.counted, target).with_plan(plan)
   Closeout {
     balance: Balance.new(day, first_day),
-    causes: causes_of(day),
+    suggestions: suggestions_of(day),
     split,
     order: Order.new(split.kept, plan),
   }
@@ -67,11 +67,11 @@ pub proof fn terminal_total_changes_no_cash(
   }
 }
 
-fn causes_of(day: Day) -> List<Text> { suggestions.describe(mistakes.explanations(day), day) }
+fn suggestions_of(day: Day) -> List<Text> { suggestions.describe(mistakes.suggested(day), day) }
 
-// What to say above the causes. A drawer that balances has none.
-pub fn Closeout.causes_heading(self) -> Text? {
+// What to say above the suggestions. A drawer that balances has none.
+pub fn Closeout.suggestions_heading(self) -> Text? {
   if @balance.is_balanced() { return none }
-  if @causes.is_empty() { return "No single simple mistake matches that amount." }
+  if @suggestions.is_empty() { return "No single simple mistake matches that amount." }
   "Any one of these would explain it to the cent:"
 }

@@ -5,9 +5,9 @@ import ./cashier {
 import ./day { Sale }
 
 // Doing what any sentence says, to any entry that it numbers, has to balance the drawer.
-fn check_causes(day: Day) -> List<Correction> {
+fn check_suggestions(day: Day) -> List<Correction> {
   var corrections = List<Correction>(), unlisted = 0
-  for sentence in Closeout.new(day, day, 0).causes {
+  for sentence in Closeout.new(day, day, 0).suggestions {
     advice = read_advice(sentence, day)
     corrections += advice.corrections
     unlisted += advice.unlisted
@@ -16,7 +16,7 @@ fn check_causes(day: Day) -> List<Correction> {
   for correction in corrections { expect excess_cents(corrected(day, correction)) == 0 }
 
   // No mistake is lost on its way into words, and none is given twice.
-  expect corrections.size + unlisted == mistakes.explanations(day).size
+  expect corrections.size + unlisted == mistakes.suggested(day).size
   expect Set.of(corrections).size == corrections.size
   expect corrections.map(correction => rank(correction, day)).is_sorted()
   corrections
@@ -42,7 +42,7 @@ test "every sentence balances the drawer, and one of them names the mistake that
 ) {
   for blunder in Blunder.all {
     (day, wanted) = sketch.with_blunder(blunder)
-    corrections = check_causes(day)
+    corrections = check_suggestions(day)
     if excess_cents(day) == 0 {
       expect corrections == []
     } else {
@@ -64,14 +64,14 @@ test "a sentence balances the drawer even if the real cause is something else" (
   stolen: u16,
 ) {
   (day, _) = sketch.with_blunder(blunder)
-  _ = check_causes(Day { ..day, opening: day.opening + Usd.units(stolen) })
+  _ = check_suggestions(Day { ..day, opening: day.opening + Usd.units(stolen) })
 }
 
 test "a mistyped refund is given without its sign, like the refund itself" {
   day = Day { opening: 12.45, sales: [Sale { amount: -12.54, tender: :cash }] }
-  expect Closeout.new(day, day, 0).causes
+  expect Closeout.new(day, day, 0).suggestions
     == ["A refund of $12.54 may really have been $12.45 (no. 1)."]
-  expect check_causes(day) == [:retype_sale(1, -1245)]
+  expect check_suggestions(day) == [:retype_sale(1, -1245)]
 }
 
 test "of many sales that are alike, five are numbered and the rest are counted" {
@@ -80,7 +80,7 @@ test "of many sales that are alike, five are numbered and the rest are counted" 
     sales: List.filled(9, Sale { amount: 4.50, tender: :cash }),
   }
 
-  expect check_causes(day).size == 10
+  expect check_suggestions(day).size == 10
 }
 
 test "sales with the wrong tender are suggested first, in all, and the rest stay as they were" (
@@ -96,8 +96,8 @@ test "sales with the wrong tender are suggested first, in all, and the rest stay
 
   gap = card_sale_cents(truth) - card_sale_cents(blank)
   first: List<Correction> = if gap == 0 { [] } else { [:move_to_card(gap)] }
-  expect check_causes(Day { ..blank, terminal_total: Usd.units(card_sale_cents(truth)) })
-    == first + check_causes(blank)
+  expect check_suggestions(Day { ..blank, terminal_total: Usd.units(card_sale_cents(truth)) })
+    == first + check_suggestions(blank)
 }
 
 test "a gap that doesn't match the difference changes no suggestion" (
@@ -110,6 +110,6 @@ test "a gap that doesn't match the difference changes no suggestion" (
   for gap in [short + 1, short - 1, -short, 0, Int(other)] {
     if gap == short { continue }
     day = Day { ..blank, terminal_total: Usd.units(card_sale_cents(blank) + gap) }
-    expect check_causes(day) == check_causes(blank)
+    expect check_suggestions(day) == check_suggestions(blank)
   }
 }

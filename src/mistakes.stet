@@ -19,7 +19,7 @@ pub type Mistake =
   | mistyped_payout(payout: Size, really: Amount)
 
 // Returns the likeliest first.
-pub fn explanations(day: Day) -> List<Mistake> {
+pub fn suggested(day: Day) -> List<Mistake> {
   // Mending any one of them balances the drawer to the cent.
   claim every mistake in result {
     is_possible(mistake, day) and cents_over(mended(day, mistake)) == 0

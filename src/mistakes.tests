@@ -18,45 +18,44 @@ fn day_off_by(
   Day { ..day, opening: day.difference() - difference }
 }
 
-test "a drawer that balances needs no explanation" {
-  expect explanations(day_off_by(0, [(:one, 1), (:dollar, 1)], [card_sale(5), card_sale(5)])) == []
+test "a drawer that balances gets no suggestion" {
+  expect suggested(day_off_by(0, [(:one, 1), (:dollar, 1)], [card_sale(5), card_sale(5)])) == []
 }
 
 test "a shortage can be a card sale rung up as cash, and an excess the other way round" {
   sales = [card_sale(23.45), cash_sale(7), cash_sale(23.45)]
-  expect explanations(day_off_by(-23.45, sales: sales)) == [:wrong_tender(2)]
-  expect explanations(day_off_by(23.45, sales: sales)) == [:wrong_tender(0)]
-  expect explanations(day_off_by(-23.44, sales: sales)) == []
+  expect suggested(day_off_by(-23.45, sales: sales)) == [:wrong_tender(2)]
+  expect suggested(day_off_by(23.45, sales: sales)) == [:wrong_tender(0)]
+  expect suggested(day_off_by(-23.44, sales: sales)) == []
 }
 
 test "a refund that went to a card explains an excess" {
-  expect explanations(day_off_by(8.15, sales: [cash_sale(-8.15)])) == [:wrong_tender(0)]
+  expect suggested(day_off_by(8.15, sales: [cash_sale(-8.15)])) == [:wrong_tender(0)]
 }
 
 test "a missed roll comes before pieces that the drawer has none of" {
-  expect explanations(day_off_by(-10, [(:quarter_roll, 2)]))
+  expect suggested(day_off_by(-10, [(:quarter_roll, 2)]))
     == [:miscount(:quarter_roll, 1), :miscount(:ten, 1), :miscount(:half_roll, 1)]
 }
 
 test "only what was counted can have been counted twice" {
-  expect explanations(day_off_by(10, [(:quarter_roll, 2)])) == [:miscount(:quarter_roll, -1)]
-  expect explanations(day_off_by(0.03, [(:penny, 3)])) == [:miscount(:penny, -3)]
-  expect explanations(day_off_by(0.03, [(:penny, 2)])) == []
-  expect explanations(day_off_by(0.04, [(:penny, 9)])) == []
+  expect suggested(day_off_by(10, [(:quarter_roll, 2)])) == [:miscount(:quarter_roll, -1)]
+  expect suggested(day_off_by(0.03, [(:penny, 3)])) == [:miscount(:penny, -3)]
+  expect suggested(day_off_by(0.03, [(:penny, 2)])) == []
+  expect suggested(day_off_by(0.04, [(:penny, 9)])) == []
 }
 
 test "a note can be in the wrong slot, but not in a roll's" {
-  expect explanations(day_off_by(19, [(:twenty, 1), (:one, 1)])) == [:mixed_up(:twenty, :one)]
-  expect explanations(day_off_by(18, [(:twenty, 1), (:nickel_roll, 1)]))
-    == [:mixed_up(:twenty, :two)]
+  expect suggested(day_off_by(19, [(:twenty, 1), (:one, 1)])) == [:mixed_up(:twenty, :one)]
+  expect suggested(day_off_by(18, [(:twenty, 1), (:nickel_roll, 1)])) == [:mixed_up(:twenty, :two)]
 }
 
 test "the drawer's only $50 note can have been counted with the twenties" {
-  expect explanations(day_off_by(-30, [(:twenty, 4)])) == [:mixed_up(:twenty, :fifty)]
+  expect suggested(day_off_by(-30, [(:twenty, 4)])) == [:mixed_up(:twenty, :fifty)]
 }
 
 test "a sale is repeated only if it follows its twin" {
-  expect explanations(day_off_by(-4.44, sales: [
+  expect suggested(day_off_by(-4.44, sales: [
     cash_sale(4.44),
     cash_sale(4.44),
     card_sale(1),
@@ -65,44 +64,43 @@ test "a sale is repeated only if it follows its twin" {
 }
 
 test "a payout that never left the drawer explains only an excess" {
-  expect explanations(day_off_by(12.34, payouts: [7, 12.34])) == [:unpaid_payout(1)]
-  expect explanations(day_off_by(-12.34, payouts: [7, 12.34])) == []
+  expect suggested(day_off_by(12.34, payouts: [7, 12.34])) == [:unpaid_payout(1)]
+  expect suggested(day_off_by(-12.34, payouts: [7, 12.34])) == []
 }
 
 test "two digits can be swapped in a cash sale or a payout" {
-  expect explanations(day_off_by(-0.09, sales: [cash_sale(12.54), card_sale(12.54)], payouts: [
-    3.67,
-  ])) == [:mistyped_sale(0, 12.45), :mistyped_payout(0, 3.76)]
+  expect suggested(day_off_by(-0.09, sales: [cash_sale(12.54), card_sale(12.54)], payouts: [3.67]))
+    == [:mistyped_sale(0, 12.45), :mistyped_payout(0, 3.76)]
   expect with_digits_swapped(-0.05) == [-0.50]
   expect with_digits_swapped(999_999_999.89) == [999_999_998.99, 999_999_999.98]
 }
 
 test "a swap is found when it put a zero first, as when 50.00 is typed as 05.00" {
-  expect explanations(day_off_by(45, sales: [cash_sale(5)])) == [:mistyped_sale(0, 50)]
-  expect explanations(day_off_by(-270, payouts: [35])) == [:mistyped_payout(0, 305)]
+  expect suggested(day_off_by(45, sales: [cash_sale(5)])) == [:mistyped_sale(0, 50)]
+  expect suggested(day_off_by(-270, payouts: [35])) == [:mistyped_payout(0, 305)]
 }
 
-test "a gap in card sales is a cause only if closing it balances the drawer" {
+test "a gap in card sales is suggested only if closing it balances the drawer" {
   short = day_off_by(-18.75, sales: [cash_sale(7.35), cash_sale(11.40), card_sale(8)])
-  expect explanations(Day { ..short, terminal_total: 26.75 }) == [:card_gap(18.75)]
+  expect suggested(Day { ..short, terminal_total: 26.75 }) == [:card_gap(18.75)]
 
   // These are a cent off, only a part of it, the wrong way round, and no gap at all.
   totals: List<Amount> = [26.74, 26.76, 15.35, -10.75, 8]
   for total in totals {
-    expect explanations(Day { ..short, terminal_total: total }) == []
+    expect suggested(Day { ..short, terminal_total: total }) == []
   }
 
   balanced = day_off_by(0, sales: short.sales)
   for total in totals {
-    expect explanations(Day { ..balanced, terminal_total: total }) == []
+    expect suggested(Day { ..balanced, terminal_total: total }) == []
   }
 }
 
 test "a gap can be more than one entry holds, and more than was rung up with that tender" {
   most: Amount = 999_999_999.99
   day = Day { sales: [cash_sale(-most), cash_sale(-most), card_sale(most)], terminal_total: -most }
-  expect explanations(day) == [:card_gap(-1_999_999_999.98)]
-  fixed = mended(day, explanations(day)[0])
+  expect suggested(day) == [:card_gap(-1_999_999_999.98)]
+  fixed = mended(day, suggested(day)[0])
   expect fixed.difference() == 0 and fixed.card_gap() == 0
 }
 
@@ -116,7 +114,7 @@ fn unsigned_cents(sales: [Sale], tender: Tender, sign: Int) -> Int {
     .sum(sale => sale.amount.units.abs())
 }
 
-test "a gap that matches is a cause exactly if the list has enough to account for it" (
+test "a gap that matches is suggested exactly if the list has enough to account for it" (
   entries: Entries,
 ) {
   sales = entries.map(((cents, tender)) => Sale { amount: Usd.units(cents), tender })
@@ -130,9 +128,9 @@ test "a gap that matches is a cause exactly if the list has enough to account fo
       unsigned_cents(sales, :card, 1) + unsigned_cents(sales, :cash, -1)
     }
 
-    found = explanations(Day { ..day, terminal_total: day.sales_by(:card) + gap })
+    found = suggested(Day { ..day, terminal_total: day.sales_by(:card) + gap })
     first: List<Mistake> = if enough >= cents.abs() { [:card_gap(gap)] } else { [] }
-    expect found == first + explanations(day)
+    expect found == first + suggested(day)
   }
 }
 
@@ -146,7 +144,7 @@ test "a piece that's miscounted by one is always found" (
   var day = day_off_by(0, List.filled_by(19, at => (Piece.all[at], Size(counts[at]))))
   missed = if is_extra or day.counted.get(piece) == 0 { -1 } else { 1 }
   day.counted.set(piece, day.counted.get(piece) - missed)
-  expect explanations(day).has(:miscount(piece, missed))
+  expect suggested(day).has(:miscount(piece, missed))
 }
 
 test "a sale with the wrong tender is always found" (
@@ -158,7 +156,7 @@ test "a sale with the wrong tender is always found" (
   sales = others.map(((units, paid_by)) => Sale { amount: Usd.units(units), tender: paid_by })
   var day = day_off_by(0, sales: sales + [sale])
   day.sales[others.size] = sale.with_other_tender()
-  found = explanations(day)
+  found = suggested(day)
   expect found.has(:wrong_tender(others.size))
   expect found.all(mistake => mended(day, mistake).difference() == 0)
 }

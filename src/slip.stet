@@ -200,8 +200,8 @@ pub fn difference(balance: Balance) -> List<Text> {
 
 fn outcome(closeout: Closeout) -> List<Text> {
   var lines = difference(closeout.balance)
-  if closeout.causes_heading() is some(heading) { lines.push(heading) }
-  lines + closeout.causes.map(cause => "- {cause}")
+  if closeout.suggestions_heading() is some(heading) { lines.push(heading) }
+  lines + closeout.suggestions.map(suggestion => "- {suggestion}")
 }
 
 fn payouts(closeout: Closeout) -> List<Text> {

@@ -7,7 +7,7 @@ import ./money { Usd }
 import ./owner { Till, cents_held, follow_order, held }
 import ./plan { Plan }
 
-test "the slip has the deposit, the totals, the causes and the payouts" {
+test "the slip has the deposit, the totals, the suggestions and the payouts" {
   day = Day {
     opening: 150,
     counted: Tally.of([(:twenty, 8), (:five, 2), (:one, 8), (:quarter, 1), (:dime_roll, 1)]),
@@ -117,7 +117,7 @@ test "every piece has its row, and every roll can be opened" {
   }
 }
 
-test "the slip gives the difference and every cause, and the first difference if entries changed" (
+test "the slip gives the difference and every suggestion, and the first difference if entries changed" (
   sketch: Sketch,
   blunder: Blunder,
 ) {
@@ -126,7 +126,7 @@ test "the slip gives the difference and every cause, and the first difference if
   for (first_day, day) in [(mistaken, mistaken), (mistaken, mended), (mended, mistaken)] {
     slip = text(Closeout.new(day, first_day, 0), "today")
     check_outcome(slip, day, first_day)
-    expect lines_like("- _", slip) == Closeout.new(day, day, 0).causes
+    expect lines_like("- _", slip) == Closeout.new(day, day, 0).suggestions
   }
 }
 

@@ -259,12 +259,12 @@ fn result_page(closeout: Closeout) {
     if closeout.balance.change_warning() is some(text) { ui.text(text, style: muted) }
   })
 
-  if closeout.causes_heading() is some(heading) {
+  if closeout.suggestions_heading() is some(heading) {
     ui.column(() => {
       ui.text(heading)
-      ui.scroll_list("causes", closeout.causes.size, at => ui.row(() => {
+      ui.scroll_list("suggestions", closeout.suggestions.size, at => ui.row(() => {
         ui.label("- ", width: :fixed(2))
-        ui.text(closeout.causes[at], width: :fill)
+        ui.text(closeout.suggestions[at], width: :fill)
       }))
     })
   }

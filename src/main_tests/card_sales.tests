@@ -7,7 +7,7 @@ import ./machine {
   screen, second_slip, short_day_record, write_slip,
 }
 
-const short_day_causes: List<Text> = [
+const short_day_suggestions: List<Text> = [
   "A card sale of $10.00 may have been rung up as cash (no. 2).",
   "Recount the $5 notes: there may be 5, not 3.",
   "Recount the $10 notes: there may be 1, not 0.",
@@ -20,15 +20,15 @@ fn with_total(total: Str, sales: Str = Entries {}.sales, opening: Str = "150") -
   Entries { start: "{opening}\r150\r{total}", sales }
 }
 
-// Writes the slip. It and the result step both have these lines, and just these causes.
-fn check_result(app: HostProcess, lines: [Str], causes: [Text]) {
+// Writes the slip. It and the result step both have these lines, and just these suggestions.
+fn check_result(app: HostProcess, lines: [Str], suggestions: [Text]) {
   shown = screen(app)
   write_slip(app)
   saved = read_file(first_slip) else panic("there's no slip")
   expect saved.contains("Deposit $5.00, and keep $150.00")
   for text in [shown, saved] {
     for line in lines { expect text.lines().any(other => other.trim() == line) }
-    expect lines_like("- _", text) == causes
+    expect lines_like("- _", text) == suggestions
   }
 }
 
@@ -49,7 +49,7 @@ test "a terminal's total of zero isn't blank" with scenarios {
     check_result(
       at_result(with_total("0")),
       ["Card sales are $0.00, and the terminal has the same."],
-      short_day_causes,
+      short_day_suggestions,
     )
   })
 }
@@ -73,7 +73,7 @@ test "a total that's added after the reveal is a change, and the record has only
       check_result(
         app,
         ["Card sales are $0.00, and the terminal has $10.00 more.", warning],
-        first + short_day_causes,
+        first + short_day_suggestions,
       )
     } else {
       check_exit(app, :quit)
@@ -135,7 +135,7 @@ test "switching the sales that were rung up as cash closes the gap" with scenari
 
 test "a gap isn't suggested if the list has too little to account for it" with scenarios {
   at_closing_time(() => {
-    recounts = short_day_causes[1..]
+    recounts = short_day_suggestions[1..]
     match each(1..=3) {
       1 => check_result(
         at_result(with_total("18", "8c", opening: "165")),

@@ -17,7 +17,7 @@ fn Register.with_warning_unwrapped(self) -> Text {
 
 // Suggestions
 
-test "a shortage is shown with its possible causes" {
+test "a shortage is shown with its suggestions" {
   screen = after(to_result).screen
   expect screen.contains("The drawer is $10.00 short.")
   expect screen.contains("A card sale of $10.00 may have been rung up as cash (no. 3).")
@@ -45,7 +45,7 @@ test "a recount can be suggested that's just over the largest count" {
   expect lines_like("- _", screen) == ["Recount the pennies: there may be 1000000, not 999999."]
 }
 
-test "causes that don't fit on the screen can all be scrolled to" {
+test "suggestions that don't fit on the screen can all be scrolled to" {
   // Each of these 20 sales may have ended in .12, which would explain the 9 cents.
   day = Day {
     counted: Tally.of([(:one, 214), (:penny, 11)]),
@@ -76,14 +76,14 @@ test "doing what a suggestion says, by the keys, balances the drawer" (
   check_outcome(register.screen, day, day)
   if excess_cents(day) == 0 { return }
 
-  // Each cause can be scrolled to, and may be wrapped.
-  causes = copy register.result().causes
-  for cause in causes {
-    expect plain_words(register.screen).contains("- {cause}")
+  // Each suggestion can be scrolled to, and may be wrapped.
+  suggestions = copy register.result().suggestions
+  for suggestion in suggestions {
+    expect plain_words(register.screen).contains("- {suggestion}")
     register.press(down)
   }
 
-  corrections = causes.flat_map(cause => read_advice(cause, day).corrections)
+  corrections = suggestions.flat_map(suggestion => read_advice(suggestion, day).corrections)
   correction = corrections[choice % corrections.size]
   register.correct(correction)
   expect register.form.day == corrected(day, correction)

@@ -15,13 +15,14 @@
 
 ### Entries
 - The opening cash has to be typed, even if it's 0. A count that's skipped is 0, and rolls are the standard US sizes.
-- To keep totals from overflowing, a count is at most 999,999, and an amount is under a billion dollars. A payout is positive, and a sale isn't zero. A terminal's total of zero isn't blank.
-- A character that isn't listed as a key is typed into the field, so a stray one gets the entry refused. An amount may have a dollar sign, but one with a comma, a space or more than two decimal places is refused. So is a whole paste, if any line of it is wrong.
+- To keep totals from overflowing, a count is at most 999,999, and an amount is under a billion dollars. A payout is positive, and a sale isn't zero. The terminal's total may be zero or negative, and zero isn't blank.
+- A character that isn't listed as a key is typed into the field, so a stray one gets the entry refused. While a row holds typing, that includes Space, `x` and `q`, and Delete does nothing. An amount may have a dollar sign, but one with a comma, a space or more than two decimal places is refused. So is a whole paste, if any line of it is wrong.
 - Entries may be corrected after the reveal. The slip then says so, and gives the first difference too. Changing only tomorrow's target doesn't count, but filling in, changing or blanking the terminal's total does.
-- Quitting asks first if anything has been entered, and after the reveal it says that a record will be kept. A second Ctrl-C or a signal doesn't ask.
+- Quitting asks first if anything has been entered, and after the reveal it says that a record will be kept. Any character but `y` counts as `n` there, and isn't typed. A second Ctrl-C or a signal doesn't ask.
 
 ### Suggestions
-- A gap in card sales is suggested only if the drawer is short by exactly what the terminal has more, or over by exactly what it has less. It needs no set of sales that adds up to it exactly. It comes first, and its words say "sales" even if refunds made the gap.
+- Card sales are net of card refunds. A gap in them is suggested only if the drawer is short by exactly what the terminal has more, or over by exactly what it has less. It comes first, and its words say "sales" even if refunds made the gap.
+- The list has to have enough to account for a gap, though no set of sales need add up to it exactly. When the terminal has more, the cash sales and the card refunds must together come to at least the gap, and when it has less, the card sales and the cash refunds must. Each entry counts without its sign.
 - Every other suggestion is a single mistake. In order, they are: a sale with the wrong tender, a sale that repeats the one before it, a payout that's listed twice or wasn't paid, one piece miscounted, one piece counted as another of its kind, two or three of a piece miscounted, two neighboring digits swapped in a sale or a payout (even 05.00 for 50.00), and last, for a sort that was counted as 0, just one piece that was missed or was counted as another of its kind.
 - A recount just over 999,999 may be suggested, though it can't be entered.
 - Entries that are alike share one suggestion, which lists the first five by number.
@@ -33,16 +34,18 @@
 - A drawer is low if it holds less than any of those four shares of the target, with loose and rolled coins taken together. Odd pieces may then fill in, even if the usual ones would make the target. With no plan, a drawer that isn't low keeps only usual pieces, whenever they can make the amount without opening another roll.
 
 ### The plan
+- The plan is read once, before the form opens, and the Start step gives its value. If it can't be read, or has a wrong line or a repeated name, the program says so and exits. Blank lines are ignored, and an empty plan is the same as none.
 - A plan's names are spelled as on the slip, in lower case, after exactly one space. A count may have leading zeros, and the file may begin with a byte-order mark. Line numbers count blank lines, and only the first wrong line is reported.
 - A plan may be a link, if that stays inside the slip's folder, or inside the folder that the program was started in when the slip's folder is within that one. A plan that's any other link, a link that leads nowhere, a folder or a named pipe is refused at once, as one that can't be read.
 - If the starting change without a plan would meet the whole plan, that's what is kept. Otherwise each line, in order, gets as much of its count as it can without taking from an earlier one's. The rest of the amount aims for the shares above, even where keeping a spare note would have paid for more of the order.
-- A change order buys what the plan still lacks, in the plan's order, as far as the spare notes can pay. It gives the smallest total of them that's enough, with the largest notes on a tie, and the excess comes back in $1 notes and at most one roll of pennies. Coins are never spare, not even $1 coins.
+- A change order buys what the plan still lacks, in the plan's order, as far as the spare notes can pay, and coins come in whole rolls. It gives the smallest total of them that's enough, with the largest notes on a tie, and the excess comes back in $1 notes and at most one roll of pennies. Coins are never spare, not even $1 coins.
+- After an order, the slip lists what's still missing, or says that the starting change meets the plan if nothing was. Its counts have commas.
 
 ### Slips, records and exit codes
 - A slip or a record is named for the local date when it's written, with -2, -3 and so on if that name is taken. Each has its own numbers. If the time zone is unknown, the date and time are in UTC.
 - A record has its heading, the date and time, the five amounts, the difference and any warning about changed entries, worded as on a slip, and nothing else. It's for the entries as they stand at the end, even if their result was never shown. What was typed but not entered is left out, such as a payout that's waiting for its reason.
 - The form shows nothing from a record, but anyone who can open the folder can read one.
-- A slip names the first record of its own date, if its folder has anything of that name. If the program can't tell, it says so, and writes the slip without the line.
-- The 3 seconds that a slip waits for other registers are for all the names that it tries. A record waits for as long as it takes.
-- That a slip or a record couldn't be saved is said on standard error, even if the terminal has closed.
+- A slip names the first record of its own date, if its folder has anything of that name. If the program can't tell, it says so, and writes the slip without the line. That line goes above the signatures.
+- A slip's save fails if other registers hold it up for 3 seconds in all. A record waits for as long as it takes, but SIGTERM or a closed terminal becomes a forced kill if it can't be saved in 5 seconds.
+- The program says where a slip or a record was saved. That it couldn't be is said on standard error, even if the terminal has closed. A folder that can't be written to isn't noticed until then.
 - The exit code is 0 if a slip was saved or `--help` was given, 2 for a wrong command line, 130 after a Ctrl-C that ends the program, and otherwise 1. A signal ends the program by that signal, unless it comes while the slip is being saved or printed, when it's ignored.

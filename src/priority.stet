@@ -18,8 +18,10 @@ pub fn best_change(drawer: Tally, change: Tally, needs: [Need]) -> Tally {
   any_rest = way.whole.minus(way.needed)
   rest = mix.by_shares(unneeded, any_rest.total())
 
-  // The mix is the nearest to its amount, and `any_rest` shows that this can be hit.
+  // `any_rest` shows that this amount can be hit.
   prove is_within(any_rest, unneeded)
+
+  // The mix is the nearest to it, and so is exact.
   prove cents_in(rest) == cents_in(any_rest)
   way.needed.plus(rest)
 }

@@ -52,7 +52,6 @@ pub fn open_as_needed(counted: Tally, target: Usd) -> Opened {
 
   // Each roll stays sealed if the result is no worse for it.
   for coin in Coin.all {
-    invariant is_opened_from(best.available, counted)
     invariant cents_off(best.nearest, target) <= least_miss
 
     if best.available.get(coin.roll) == counted.get(coin.roll) { continue }

@@ -43,6 +43,10 @@ pub fn Split.choose(counted: Tally, target: Usd) -> Split {
     is_all_usual(result.kept)
   }
 
+  // A low drawer keeps the mix that goes by shares, and so does any whose mix has no odd piece.
+  spec by_shares = rolls.open_as_needed(counted, target).nearest
+  claim if not has_plenty(counted, target) or is_all_usual(by_shares) { result.kept == by_shares }
+
   // Choosing the rolls settles the amount. Odd pieces may then fill in freely only in a low drawer.
   opened = rolls.open_as_needed(counted, target)
   kept = if mix.is_low(counted, target) {

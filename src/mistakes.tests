@@ -180,7 +180,7 @@ test "swapping digits by arithmetic is the same as swapping them in the text" (a
   expect with_digits_swapped(amount) == plain_swaps(amount)
 }
 
-test "that holds for every amount up to $20, and where an amount gains a digit" {
+test "digits are swapped as in the text up to $20, and where an amount gains a digit" {
   edges = places.flat_map(place => [10 * place - 1, 10 * place, 10 * place + 1])
   for cents in List.filled_by(4001, at => at - 2000) + edges {
     amount = Usd.units(cents)

@@ -17,7 +17,7 @@ test "each need gets as much as it does by trying everything" (till: Till, kept:
   check_best(drawer, any_way, till.needs())
 }
 
-test "so it does with about a roll's worth of loose coins" {
+test "each need gets the most that it can with about a roll's worth of loose coins" {
   drawer = Tally.of([(:nickel, each(3, 39, 41)), (:nickel_roll, 2), (:one, 3), (:dime, 1)])
   any_way = Tally.of([(:nickel, each(0, 2)), (:nickel_roll, each(1, 2)), (:one, 1)])
   nickels = each(2, 40, 43, 90)
